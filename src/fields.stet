@@ -1,0 +1,14 @@
+// The values that requests carry. Each one's range is part of its type, so it's checked once, where
+// it's read from a request or from the disk.
+
+pub const max_race_ms = 7_200_000
+
+pub type RunNumber = Int where 1 <= it <= 999_999
+pub type Event = Int where 1 <= it <= 999
+pub type Heat = Int where 1 <= it <= 999
+pub type Lane = Int where 0 <= it <= 9
+pub type Lanes = List<Lane> where it.size > 0 and every i in 1..it.size { it[i - 1] < it[i] }
+pub type RaceTime = Int where 1 <= it <= max_race_ms
+
+// What ARM says about a run. `min_time` is the shortest believable race time.
+pub data Setup { event: Event, heat: Heat, lanes: Lanes, min_time: RaceTime }

@@ -1,0 +1,80 @@
+// The lane timing server. It listens for UDP on 127.0.0.1 at PORT, and keeps the meet in DATA.
+import error
+import net
+import serving
+import settings
+import system
+import tasks
+import server/rules
+import server/saved_state
+import ./meet { database }
+import ./protocol
+import ./refusal { Refusal }
+import ./requests
+
+// No datagram is larger, so even one that's far too long is received and refused.
+const max_datagram_size = 65_536
+
+// How long a request may wait for the disk, which is also how long it can delay a shutdown.
+const request_timeout = 10s
+
+data Datagram { sender: net.Peer, bytes: List<u8> }
+
+// Returns the reply that follows the tag, once any change is safely on disk.
+fn carry_out(datagram: [u8]) -> Text {
+  command = protocol.parse(datagram)
+  database.change(rules.no_caller(), (state, _) => requests.run_command(edit state, command))
+}
+
+fn answer(socket: net.Socket, datagram: Datagram) {
+  reply = carry_out(datagram.bytes) catch e {
+    match e {
+      Refusal(refusal) => "ERR {refusal.word}"
+
+      // The change may or may not be on disk, so no reply would be true. The client asks again.
+      error.Error(failure) => return Log.line("can't save a change: {failure}")
+    }
+  }
+
+  // A reply that can't be sent is like one that the network lost.
+  _ = Udp.reply(socket, datagram.sender, "{protocol.reply_tag(datagram.bytes)} {reply}\n")
+}
+
+fn next_datagram(socket: net.Socket) -> tasks.Next<Datagram> {
+  var bytes = List<u8>()
+  match Udp.receive(socket, edit bytes, max_datagram_size) {
+    :ok(_, sender) => :ok(Datagram { sender, bytes })
+    :refused | :timed_out => :not_yet
+    :closed | :canceled | :malformed => :done
+  }
+}
+
+// Answers requests one at a time (R1), until it's canceled or the socket fails. A panic ends only
+// the request that it's in.
+fn serve(socket: net.Socket) {
+  tasks.workers<Datagram>(
+    max_tasks: 1,
+    limits: tasks.request_limits,
+    () => next_datagram(socket),
+    datagram => tasks.uncanceled(request_timeout, () => answer(socket, datagram)),
+  )
+  if not tasks.is_canceled() { fail error.other("the socket failed") }
+}
+
+fn serve_until_stopped(port: net.Port) {
+  _serving = serving.begin()
+  socket = net.listen_udp("127.0.0.1", port)
+  Log.line("listening on 127.0.0.1:{port}")
+  tasks.cancel_when(() => serve(socket), () => { _ = Signal.wait_for_term() })
+}
+
+// The exit code is 2 for a bad setting, 3 if the data is in use, 4 if it's damaged, and 1 for any
+// other failure.
+fn main() {
+  system.private_file_modes()
+  port = settings.port("PORT") else fail settings.invalid("PORT", "isn't set")
+  folder = settings.path("DATA") else fail settings.invalid("DATA", "isn't set")
+  with saved_state.Store = database.open_in(folder) {
+    database.upkeep().run(() => serve_until_stopped(port))
+  }
+}

@@ -1,0 +1,74 @@
+// Reads a datagram as a request. The checks are in the order of the spec's list of failures.
+must not panic
+
+import ./fields { Event, Heat, Lane, Lanes, RaceTime, RunNumber, Setup }
+import ./refusal { Refusal }
+
+const max_request_size = 1_200
+const max_tag_size = 16
+
+pub type Command = arm(RunNumber, Setup)
+
+// Returns the tag for the reply, whatever else is wrong with the datagram.
+pub fn reply_tag(datagram: [u8]) -> Text {
+  (first_word, _) = without_final_lf(datagram).cut(' ')
+  if is_tag(first_word) { first_word.utf8_lossy() } else { "*" }
+}
+
+pub fn parse(datagram: [u8]) -> Command fails Refusal {
+  if datagram.size > max_request_size { fail :too_long }
+  line = without_final_lf(datagram)
+  if line.is_empty() { fail :missing }
+  if not line.all(byte => byte is ' '..='~') { fail :malformed }
+
+  words = line.split(' ').list()
+  if words.any(word => word.is_empty()) or not (words is [tag, ..] and is_tag(tag)) {
+    fail :malformed
+  }
+
+  [_, verb, ..] = words else fail :missing
+  parse_request(verb, words[2..])
+}
+
+fn without_final_lf(datagram: [u8]) -> [u8] { datagram.strip_suffix("\n") else datagram }
+
+fn is_tag(word: [u8]) -> Bool {
+  1 <= word.size <= max_tag_size and word.all(byte => byte is 'a'..='z' | 'A'..='Z' | '0'..='9')
+}
+
+table Verb | word: Str | min_fields: Int {
+  arm      | "ARM"     | 5
+}
+
+fn parse_request(word: [u8], values: [[u8]]) -> Command fails Refusal {
+  verb = Verb.all.first_where(each => each.word.bytes == word) else fail :unknown
+  if values.size < verb.min_fields { fail :missing }
+  parse_fields(verb, values) else fail :malformed
+}
+
+fn parse_fields(verb: Verb, values: [[u8]]) -> Command? {
+  match (verb, values) {
+    (:arm, [run, event, heat, lanes, min_time]) => :arm(try parse_run(run), Setup {
+      event: try Event.of(try parse_number(event)),
+      heat: try Heat.of(try parse_number(heat)),
+      lanes: try parse_lanes(lanes),
+      min_time: try RaceTime.of(try parse_number(min_time)),
+    })
+    else => none
+  }
+}
+
+fn parse_number(word: [u8]) -> Int? {
+  if word.size > 1 and word[0] == '0' { return none }
+  word.parse_digits(10)
+}
+
+fn parse_run(word: [u8]) -> RunNumber? { RunNumber.of(try parse_number(word)) }
+
+fn parse_lane(word: [u8]) -> Lane? { Lane.of(try parse_number(word)) }
+
+fn parse_lanes(word: [u8]) -> Lanes? {
+  var lanes = List<Lane>()
+  for item in word.split(',') { lanes.push(try parse_lane(item)) }
+  Lanes.of(lanes)
+}

@@ -1,0 +1,51 @@
+// Returns the tag, and then the word that the datagram is refused with or else "OK".
+fn verdict(datagram: [u8]) -> Text {
+  _ = parse(datagram) catch refusal { return "{reply_tag(datagram)} {refusal.word}" }
+  "{reply_tag(datagram)} OK"
+}
+
+test "the frame is checked in the spec's order" {
+  expect verdict("a {"\t".repeat(1_199)}") == "a TOOLONG"
+  expect verdict("{"a".repeat(1_200)}\n") == "* TOOLONG"
+  expect verdict("a {"X".repeat(1_197)}\n") == "a UNKNOWN"
+  expect verdict(each("", "\n")) == "* MISSING"
+  expect verdict(each("\n\n", " ", " a ARM", "a-b ARM", "a\r\n", "é ARM", "* ARM")) == "* MALFORMED"
+  expect verdict(each("a", "a\n")) == "a MISSING"
+  expect verdict(each("a arm", "a ARMS 1", "a OK")) == "a UNKNOWN"
+}
+
+test "a stray space or byte is malformed, even if the verb is unknown" {
+  expect verdict(each("a ", "a \n", "a  X", "a X ", "a X\r\n", "a X\n\n", "a X\t1", "a é"))
+    == "a MALFORMED"
+  expect verdict(['a', ' ', each(0, 31, 127, 255)]) == "a MALFORMED"
+}
+
+test "a tag has at most 16 letters or digits" {
+  expect verdict("0123456789abcdeZ") == "0123456789abcdeZ MISSING"
+  expect verdict("0123456789abcdefZ") == "* MALFORMED"
+}
+
+test "ARM's fields are read in order" {
+  expect parse("a ARM 999999 999 1 0,4,9 7200000\n")
+    == :arm(999_999, Setup { event: 999, heat: 1, lanes: [0, 4, 9], min_time: 7_200_000 })
+}
+
+test "too few fields is reported ahead of a bad one" {
+  expect verdict("a ARM x x x x") == "a MISSING"
+  expect verdict("a ARM 1 1 1 1 1 1") == "a MALFORMED"
+}
+
+test "a number has no sign or leading zero, and is in range" {
+  run = each("0", "01", "+1", "-1", "1.0", "1_0", "1e1", "1000000", "18446744073709551617")
+  expect verdict("a ARM {run} 1 1 1 1") == "a MALFORMED"
+}
+
+test "each of ARM's fields has its own range" {
+  values = each("0 1 1 1", "1000 1 1 1", "1 0 1 1", "1 1000 1 1", "1 1 1 0", "1 1 1 7200001")
+  expect verdict("a ARM 1 {values}") == "a MALFORMED"
+}
+
+test "lanes are strictly ascending" {
+  lanes = each("2,1", "1,1", "1,", ",1", "1,,2", ",", "10", "00", "1;2")
+  expect verdict("a ARM 1 1 1 {lanes} 1") == "a MALFORMED"
+}
