@@ -9,6 +9,7 @@ pub type Heat = Int where 1 <= it <= 999
 pub type Lane = Int where 0 <= it <= 9
 pub type Lanes = List<Lane> where it.size > 0 and every i in 1..it.size { it[i - 1] < it[i] }
 pub type RaceTime = Int where 1 <= it <= max_race_ms
+pub type Stamp = Int where 0 <= it <= 999_999_999_999_999  // Milliseconds on the pool clock.
 
 // What ARM says about a run. `min_time` is the shortest believable race time.
 pub data Setup { event: Event, heat: Heat, lanes: Lanes, min_time: RaceTime }

@@ -22,8 +22,12 @@ data Datagram { sender: net.Peer, bytes: List<u8> }
 
 // Returns the reply that follows the tag, once any change is safely on disk.
 fn carry_out(datagram: [u8]) -> Text {
-  command = protocol.parse(datagram)
-  database.change(rules.no_caller(), (state, _) => requests.run_command(edit state, command))
+  match protocol.parse(datagram) {
+    :query(query) => requests.run_query(database.state(), query)
+    :command(command) => {
+      database.change(rules.no_caller(), (state, _) => requests.run_command(edit state, command))
+    }
+  }
 }
 
 fn answer(socket: net.Socket, datagram: Datagram) {

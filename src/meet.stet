@@ -1,17 +1,20 @@
 // The meet's stored state, and the requests that change it.
 import server/saved_state
 import server/store
-import ./fields { Event, Heat, RunNumber, Setup }
+import ./fields { Event, Heat, RunNumber, Setup, Stamp }
 import ./refusal { Refusal }
 import ./runs { Run }
 
 const max_runs = 5_000
 
-data RunIndexes { heat: store.Index<(Event, Heat)> }
+// A void run is in neither index, so it holds up no other run.
+data RunIndexes { heat: store.Index<(Event, Heat)>, stop: store.Index<Stamp> }
 
 RunIndexes is store.Indexes<RunNumber, Run> {
   fn add_keys(edit self, _number: RunNumber, run: Run) {
-    if run.phase is not :void { @heat.add_unique((run.setup.event, run.setup.heat)) }
+    if run.phase is :void { return }
+    @heat.add_unique((run.setup.event, run.setup.heat))
+    if run.stop_stamp is some(stamp) { @stop.add(stamp) }
   }
 }
 
@@ -29,6 +32,10 @@ pub Meet is saved_state.Stored {
 pub const database = saved_state.Database<Meet>.new()
 
 pub fn Meet.new() -> Meet { Meet {} }
+
+pub fn Meet.run(self, number: RunNumber) -> Run fails Refusal {
+  @runs.get(number) else fail :no_run
+}
 
 pub fn Meet.next_number(self) -> Int { @runs.size() + 1 }
 
@@ -50,4 +57,27 @@ pub fn Meet.arm(edit self, number: RunNumber, setup: Setup) fails Refusal {
   if @runs.count_by(it => it.heat, (setup.event, setup.heat)) > 0 { fail :duplicate }
   if @runs.size() >= max_runs { fail :full }
   @runs.insert(number, Run(setup))
+}
+
+pub fn Meet.start(edit self, number: RunNumber, stamp: Stamp) fails Refusal {
+  last_to_stop = @runs.all_by(it => it.stop).reversed().limit(1).values()
+  latest_stop = last_to_stop.first()?.stop_stamp
+  @edit_run(number, run => run.start(stamp, latest_stop))
+}
+
+pub fn Meet.stop(edit self, number: RunNumber, stamp: Stamp) fails Refusal {
+  @edit_run(number, run => run.stop(stamp))
+}
+
+pub fn Meet.void(edit self, number: RunNumber) fails Refusal {
+  @edit_run(number, run => run.void())
+}
+
+// A repeat leaves the run as it was, and then nothing is written to the disk.
+fn Meet.edit_run(edit self, number: RunNumber, make_edit: fn(edit Run) fails Refusal)
+    fails Refusal {
+  before = @run(number)
+  var after = copy before
+  make_edit(edit after)
+  if after != before { @runs.put(number, after) }
 }

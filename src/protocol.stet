@@ -1,13 +1,22 @@
 // Reads a datagram as a request. The checks are in the order of the spec's list of failures.
 must not panic
 
-import ./fields { Event, Heat, Lane, Lanes, RaceTime, RunNumber, Setup }
+import ./fields { Event, Heat, Lane, Lanes, RaceTime, RunNumber, Setup, Stamp }
 import ./refusal { Refusal }
 
 const max_request_size = 1_200
 const max_tag_size = 16
 
-pub type Command = arm(RunNumber, Setup)
+// A command may change the meet, and a query only reads it.
+pub type Request = command(Command) | query(Query)
+
+pub type Command =
+  | arm(RunNumber, Setup)
+  | start(RunNumber, Stamp)
+  | stop(RunNumber, Stamp)
+  | void(RunNumber)
+
+pub type Query = status
 
 // Returns the tag for the reply, whatever else is wrong with the datagram.
 pub fn reply_tag(datagram: [u8]) -> Text {
@@ -15,7 +24,7 @@ pub fn reply_tag(datagram: [u8]) -> Text {
   if is_tag(first_word) { first_word.utf8_lossy() } else { "*" }
 }
 
-pub fn parse(datagram: [u8]) -> Command fails Refusal {
+pub fn parse(datagram: [u8]) -> Request fails Refusal {
   if datagram.size > max_request_size { fail :too_long }
   line = without_final_lf(datagram)
   if line.is_empty() { fail :missing }
@@ -38,15 +47,26 @@ fn is_tag(word: [u8]) -> Bool {
 
 table Verb | word: Str | min_fields: Int {
   arm      | "ARM"     | 5
+  start    | "START"   | 2
+  stop     | "STOP"    | 2
+  void     | "VOID"    | 1
+  status   | "STATUS"  | 0
 }
 
-fn parse_request(word: [u8], values: [[u8]]) -> Command fails Refusal {
+fn parse_request(word: [u8], values: [[u8]]) -> Request fails Refusal {
   verb = Verb.all.first_where(each => each.word.bytes == word) else fail :unknown
   if values.size < verb.min_fields { fail :missing }
   parse_fields(verb, values) else fail :malformed
 }
 
-fn parse_fields(verb: Verb, values: [[u8]]) -> Command? {
+fn parse_fields(verb: Verb, values: [[u8]]) -> Request? {
+  match (verb, values) {
+    (:status, []) => :query(:status)
+    else => :command(try parse_command(verb, values))
+  }
+}
+
+fn parse_command(verb: Verb, values: [[u8]]) -> Command? {
   match (verb, values) {
     (:arm, [run, event, heat, lanes, min_time]) => :arm(try parse_run(run), Setup {
       event: try Event.of(try parse_number(event)),
@@ -54,6 +74,9 @@ fn parse_fields(verb: Verb, values: [[u8]]) -> Command? {
       lanes: try parse_lanes(lanes),
       min_time: try RaceTime.of(try parse_number(min_time)),
     })
+    (:start, [run, stamp]) => :start(try parse_run(run), try parse_stamp(stamp))
+    (:stop, [run, stamp]) => :stop(try parse_run(run), try parse_stamp(stamp))
+    (:void, [run]) => :void(try parse_run(run))
     else => none
   }
 }
@@ -66,6 +89,8 @@ fn parse_number(word: [u8]) -> Int? {
 fn parse_run(word: [u8]) -> RunNumber? { RunNumber.of(try parse_number(word)) }
 
 fn parse_lane(word: [u8]) -> Lane? { Lane.of(try parse_number(word)) }
+
+fn parse_stamp(word: [u8]) -> Stamp? { Stamp.of(try parse_number(word)) }
 
 fn parse_lanes(word: [u8]) -> Lanes? {
   var lanes = List<Lane>()

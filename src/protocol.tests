@@ -26,8 +26,8 @@ test "a tag has at most 16 letters or digits" {
 }
 
 test "ARM's fields are read in order" {
-  expect parse("a ARM 999999 999 1 0,4,9 7200000\n")
-    == :arm(999_999, Setup { event: 999, heat: 1, lanes: [0, 4, 9], min_time: 7_200_000 })
+  setup = Setup { event: 999, heat: 1, lanes: [0, 4, 9], min_time: 7_200_000 }
+  expect parse("a ARM 999999 999 1 0,4,9 7200000\n") == :command(:arm(999_999, setup))
 }
 
 test "too few fields is reported ahead of a bad one" {
@@ -48,4 +48,14 @@ test "each of ARM's fields has its own range" {
 test "lanes are strictly ascending" {
   lanes = each("2,1", "1,1", "1,", ",1", "1,,2", ",", "10", "00", "1;2")
   expect verdict("a ARM 1 1 1 {lanes} 1") == "a MALFORMED"
+}
+
+test "each verb has its number of fields" {
+  expect verdict("a {each("START 1", "STOP 1", "VOID")}") == "a MISSING"
+  expect verdict("a {each("START 1 1 1", "STOP 1 1 1", "VOID 1 1", "STATUS 1")}") == "a MALFORMED"
+}
+
+test "a stamp has at most 15 digits" {
+  expect verdict("a START 1 {each("0", "999999999999999")}") == "a OK"
+  expect verdict("a STOP 1 {each("00", "1000000000000000")}") == "a MALFORMED"
 }

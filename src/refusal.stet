@@ -4,9 +4,12 @@ pub table Refusal | word: Str {
   missing         | "MISSING"
   malformed       | "MALFORMED"
   unknown         | "UNKNOWN"
+  no_run          | "NORUN"
   conflict        | "CONFLICT"
   sequence        | "SEQUENCE"
   busy            | "BUSY"
   duplicate       | "DUPLICATE"
+  state           | "STATE"
+  clock           | "CLOCK"
   full            | "FULL"
 }

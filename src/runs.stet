@@ -1,6 +1,7 @@
 // One attempt to swim a heat, and the rules that need no other run.
 import server/store
-import ./fields { Setup }
+import ./fields { Setup, Stamp }
+import ./refusal { Refusal }
 
 pub table Phase | word: Str | is_active: Bool {
   armed         | "ARMED"   | true
@@ -10,8 +11,41 @@ pub table Phase | word: Str | is_active: Bool {
   void          | "VOID"    | false
 }
 
-pub type Run { pub readonly setup: Setup, pub readonly phase: Phase = :armed }
+pub type Run {
+  pub readonly setup: Setup,
+  pub readonly phase: Phase = :armed,
+  pub readonly start_stamp: Stamp? = none,
+  pub readonly stop_stamp: Stamp? = none,
+  pub readonly version: Size = 0,
+}
 
-pub Run is store.Row
+pub Run is store.Row, Equal
 
 pub fn Run.new(setup: Setup) -> Run { Run { setup } }
+
+// R4. `latest_stop` is the last stop stamp of any run that's stopped or final.
+pub fn Run.start(edit self, stamp: Stamp, latest_stop: Stamp?) fails Refusal {
+  if @start_stamp == stamp { return }
+  if @phase is not :armed { fail :state }
+  if latest_stop is some(stop) and stamp <= stop { fail :clock }
+  @phase = :running
+  @start_stamp = stamp
+  @version += 1
+}
+
+// R5
+pub fn Run.stop(edit self, stamp: Stamp) fails Refusal {
+  if @stop_stamp == stamp { return }
+  if @phase is not :running { fail :state }
+  start = @start_stamp else panic("a running run has a start stamp")
+  if not (1 <= stamp - start <= fields.max_race_ms) { fail :clock }
+  @phase = :stopped
+  @stop_stamp = stamp
+  @version += 1
+}
+
+// R14. The run keeps what it held, so that repeats are still recognised.
+pub fn Run.void(edit self) fails Refusal {
+  if @phase is :final { fail :state }
+  @phase = :void
+}

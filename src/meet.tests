@@ -1,0 +1,95 @@
+import ./helpers { ask, play, play_new_meet }
+
+test "ARM's checks come in order" {
+  play_new_meet("""
+    STATUS => OK 1 -
+    ARM 2 7 1 1,2 50 => ERR SEQUENCE
+    ARM 1 7 1 1,2 50 => OK
+    STATUS => OK 2 1
+    ARM 1 8 1 1,2 50 => ERR CONFLICT
+    ARM 1 7 2 1,2 50 => ERR CONFLICT
+    ARM 1 7 1 1 50 => ERR CONFLICT
+    ARM 1 7 1 1,2 51 => ERR CONFLICT
+    ARM 3 7 1 1,2 50 => ERR SEQUENCE
+    ARM 2 7 1 1,2 50 => ERR BUSY
+    START 1 0 => OK
+    ARM 2 7 2 1,2 50 => ERR BUSY
+    STOP 1 100 => OK
+    STATUS => OK 2 -
+    ARM 2 7 1 3 60 => ERR DUPLICATE
+    ARM 2 1 7 3 60 => OK
+    """)
+}
+
+test "a race starts after the last one stopped, and lasts at most two hours" {
+  play_new_meet("""
+    ARM 1 7 1 1 50 => OK
+    STOP 1 100 => ERR STATE
+    START 1 100 => OK
+    START 1 101 => ERR STATE
+    STOP 1 99 => ERR CLOCK
+    STOP 1 100 => ERR CLOCK
+    STOP 1 7200101 => ERR CLOCK
+    STOP 1 7200100 => OK
+    STOP 1 200 => ERR STATE
+    ARM 2 7 2 1 50 => OK
+    START 2 7200100 => ERR CLOCK
+    START 2 7200101 => OK
+    STOP 2 7200102 => OK
+    """)
+}
+
+test "a void run gives up its heat and its stop stamp, but not its number" {
+  play_new_meet("""
+    ARM 1 7 1 1 50 => OK
+    START 1 100 => OK
+    STOP 1 200 => OK
+    ARM 2 7 2 1 50 => OK
+    START 2 300 => OK
+    STOP 2 400 => OK
+    VOID 2 => OK
+    ARM 3 7 2 1 50 => OK
+    START 3 200 => ERR CLOCK
+    START 3 201 => OK
+    VOID 3 => OK
+    STOP 3 500 => ERR STATE
+    STATUS => OK 4 -
+    """)
+}
+
+test "a repeat gets OK in any state, and doesn't bring a run back" {
+  play_new_meet("""
+    ARM 1 7 1 1 50 => OK
+    START 1 100 => OK
+    STOP 1 200 => OK
+    VOID 1 => OK
+    VOID 1 => OK
+    ARM 1 7 1 1 50 => OK
+    START 1 100 => OK
+    STOP 1 200 => OK
+    STATUS => OK 2 -
+    """)
+}
+
+test "a run has to exist" {
+  play_new_meet("{each("START 1 5", "STOP 1 5", "VOID 1")} => ERR NORUN")
+}
+
+test "a meet holds 5,000 runs, void ones included" {
+  var state = Meet()
+  for number in 1..5_000 {
+    expect ask(edit state, "ARM {number} 1 1 1 1") == "OK"
+    expect ask(edit state, "VOID {number}") == "OK"
+  }
+
+  play(edit state, """
+    ARM 5000 1 1 1 1 => OK
+    ARM 5001 1 1 1 1 => ERR BUSY
+    START 5000 1 => OK
+    STOP 5000 2 => OK
+    ARM 5001 1 1 1 1 => ERR DUPLICATE
+    ARM 5001 1 2 1 1 => ERR FULL
+    ARM 5000 1 1 1 1 => OK
+    STATUS => OK 5001 -
+    """)
+}
