@@ -13,3 +13,12 @@ pub type Stamp = Int where 0 <= it <= 999_999_999_999_999  // Milliseconds on th
 
 // What ARM says about a run. `min_time` is the shortest believable race time.
 pub data Setup { event: Event, heat: Heat, lanes: Lanes, min_time: RaceTime }
+
+pub table Source | letter: u8 {
+  pad            | 'P'
+  button_a       | 'A'
+  button_b       | 'B'
+  button_c       | 'C'
+}
+
+pub data Reading { lane: Lane, source: Source, stamp: Stamp }

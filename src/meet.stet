@@ -1,7 +1,8 @@
 // The meet's stored state, and the requests that change it.
 import server/saved_state
 import server/store
-import ./fields { Event, Heat, RunNumber, Setup, Stamp }
+import ./fields { Event, Heat, Reading, RunNumber, Setup, Stamp }
+import ./readings { Readings }
 import ./refusal { Refusal }
 import ./runs { Run }
 
@@ -21,6 +22,7 @@ RunIndexes is store.Indexes<RunNumber, Run> {
 pub type Meet {
   // Runs are numbered from 1 with no gaps, and are never removed.
   runs: store.Table<RunNumber, Run, store.InMemory, RunIndexes> = store.Table(),
+  pub readonly readings: Readings = Readings(),
 }
 
 pub Meet is store.Tables
@@ -63,6 +65,36 @@ pub fn Meet.start(edit self, number: RunNumber, stamp: Stamp) fails Refusal {
   last_to_stop = @runs.all_by(it => it.stop).reversed().limit(1).values()
   latest_stop = last_to_stop.first()?.stop_stamp
   @edit_run(number, run => run.start(stamp, latest_stop))
+}
+
+// R6. Returns how many of the readings were new.
+pub fn Meet.hit(edit self, number: RunNumber, given: [Reading]) -> Size fails Refusal {
+  // **P4.** A refusal changes nothing.
+  claim if fails { identical(self, old self) }
+
+  // Otherwise the named run holds its old readings and those given, and no other run is changed.
+  // Stamps are kept in sets, so each is held once.
+  claim if succeeds { @readings.is_extension_of(old @readings, number, given) }
+  claim @runs.differs_only_at(old @runs, number)
+
+  // A run that still takes readings refuses those of its own lanes only for lack of room.
+  claim if (old @runs).row(number) is some(named)
+      and named.phase is not :final | :void
+      and given.all(reading => named.setup.lanes.has(reading.lane)) {
+    succeeds or fails :full
+  }
+
+  var run = @run(number)
+  fresh = @readings.new_among(number, given)
+  if fresh.is_empty() { return 0 }
+  if not run.takes_readings() { fail :state }
+  if not fresh.all(reading => run.setup.lanes.has(reading.lane)) { fail :lane }
+  if not @readings.has_room(number, fresh) { fail :full }
+
+  @readings.add(number, fresh)
+  run.count_new_readings(fresh.size)
+  @runs.put(number, run)
+  fresh.size
 }
 
 pub fn Meet.stop(edit self, number: RunNumber, stamp: Stamp) fails Refusal {

@@ -72,7 +72,7 @@ test "a repeat gets OK in any state, and doesn't bring a run back" {
 }
 
 test "a run has to exist" {
-  play_new_meet("{each("START 1 5", "STOP 1 5", "VOID 1")} => ERR NORUN")
+  play_new_meet("{each("START 1 5", "HIT 1 1:P:5", "STOP 1 5", "VOID 1")} => ERR NORUN")
 }
 
 test "a meet holds 5,000 runs, void ones included" {
@@ -91,5 +91,32 @@ test "a meet holds 5,000 runs, void ones included" {
     ARM 5001 1 2 1 1 => ERR FULL
     ARM 5000 1 1 1 1 => OK
     STATUS => OK 5001 -
+    """)
+}
+
+test "a HIT stores each reading once, and all of them or none" {
+  play_new_meet("""
+    ARM 1 7 1 1,2 50 => OK
+    HIT 1 1:P:5 1:P:5 1:A:5 2:P:5 => OK 3
+    HIT 1 1:P:6 3:P:6 => ERR LANE
+    HIT 1 1:P:5 1:P:6 => OK 1
+    VOID 1 => OK
+    HIT 1 1:P:5 1:P:6 => OK 0
+    HIT 1 1:P:5 3:P:7 => ERR STATE
+    ARM 2 7 1 1,2 50 => OK
+    HIT 2 1:P:5 => OK 1
+    """)
+}
+
+test "a source holds 200 readings in each lane of each run" {
+  var state = Meet()
+  expect ask(edit state, "ARM 1 7 1 1,2 50") == "OK"
+  for stamp in 1..200 { expect ask(edit state, "HIT 1 1:P:{stamp}") == "OK 1" }
+  play(edit state, """
+    HIT 1 2:P:1 1:P:200 1:P:201 => ERR FULL
+    HIT 1 1:P:200 1:P:201 3:P:1 => ERR LANE
+    HIT 1 1:P:199 1:P:200 1:P:200 1:A:1 2:P:1 => OK 3
+    HIT 1 1:P:201 => ERR FULL
+    HIT 1 1:P:200 => OK 0
     """)
 }

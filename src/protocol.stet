@@ -1,7 +1,7 @@
 // Reads a datagram as a request. The checks are in the order of the spec's list of failures.
 must not panic
 
-import ./fields { Event, Heat, Lane, Lanes, RaceTime, RunNumber, Setup, Stamp }
+import ./fields { Event, Heat, Lane, Lanes, RaceTime, Reading, RunNumber, Setup, Source, Stamp }
 import ./refusal { Refusal }
 
 const max_request_size = 1_200
@@ -13,6 +13,7 @@ pub type Request = command(Command) | query(Query)
 pub type Command =
   | arm(RunNumber, Setup)
   | start(RunNumber, Stamp)
+  | hit(RunNumber, List<Reading>)
   | stop(RunNumber, Stamp)
   | void(RunNumber)
 
@@ -48,6 +49,7 @@ fn is_tag(word: [u8]) -> Bool {
 table Verb | word: Str | min_fields: Int {
   arm      | "ARM"     | 5
   start    | "START"   | 2
+  hit      | "HIT"     | 2
   stop     | "STOP"    | 2
   void     | "VOID"    | 1
   status   | "STATUS"  | 0
@@ -75,6 +77,7 @@ fn parse_command(verb: Verb, values: [[u8]]) -> Command? {
       min_time: try RaceTime.of(try parse_number(min_time)),
     })
     (:start, [run, stamp]) => :start(try parse_run(run), try parse_stamp(stamp))
+    (:hit, [run, ..]) => :hit(try parse_run(run), try parse_readings(values[1..]))
     (:stop, [run, stamp]) => :stop(try parse_run(run), try parse_stamp(stamp))
     (:void, [run]) => :void(try parse_run(run))
     else => none
@@ -96,4 +99,19 @@ fn parse_lanes(word: [u8]) -> Lanes? {
   var lanes = List<Lane>()
   for item in word.split(',') { lanes.push(try parse_lane(item)) }
   Lanes.of(lanes)
+}
+
+fn parse_readings(words: [[u8]]) -> List<Reading>? {
+  var readings = List<Reading>()
+  for word in words { readings.push(try parse_reading(word)) }
+  readings
+}
+
+fn parse_reading(word: [u8]) -> Reading? {
+  [lane, [letter], stamp] = word.split(':').list() else return none
+  Reading {
+    lane: try parse_lane(lane),
+    source: try Source.all.first_where(source => source.letter == letter),
+    stamp: try parse_stamp(stamp),
+  }
 }

@@ -59,3 +59,17 @@ test "a stamp has at most 15 digits" {
   expect verdict("a START 1 {each("0", "999999999999999")}") == "a OK"
   expect verdict("a STOP 1 {each("00", "1000000000000000")}") == "a MALFORMED"
 }
+
+test "a HIT has one or more readings" {
+  expect verdict("a HIT 1") == "a MISSING"
+  expect parse("a HIT 2 0:P:0 9:C:77") == :command(:hit(2, [
+    Reading { lane: 0, source: :pad, stamp: 0 },
+    Reading { lane: 9, source: :button_c, stamp: 77 },
+  ]))
+}
+
+test "one bad reading makes the whole HIT malformed" {
+  reading =
+    each("1:p:5", "1:D:5", "1:PA:5", "1::5", "1:P", "1:P:", ":P:5", "1:P:5:", "10:P:5", "1:P:05")
+  expect verdict("a HIT 1 1:P:4 {reading}") == "a MALFORMED"
+}

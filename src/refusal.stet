@@ -11,5 +11,6 @@ pub table Refusal | word: Str {
   duplicate       | "DUPLICATE"
   state           | "STATE"
   clock           | "CLOCK"
+  lane            | "LANE"
   full            | "FULL"
 }

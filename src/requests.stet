@@ -7,6 +7,7 @@ pub fn run_command(edit state: Meet, command: Command) -> Text fails Refusal {
   match command {
     :arm(number, setup) => state.arm(number, setup)
     :start(number, stamp) => state.start(number, stamp)
+    :hit(number, readings) => return "OK {state.hit(number, readings)}"
     :stop(number, stamp) => state.stop(number, stamp)
     :void(number) => state.void(number)
   }

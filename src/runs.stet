@@ -44,6 +44,11 @@ pub fn Run.stop(edit self, stamp: Stamp) fails Refusal {
   @version += 1
 }
 
+pub fn Run.takes_readings(self) -> Bool { @phase is :armed | :running | :stopped }
+
+// R12
+pub fn Run.count_new_readings(edit self, count: Size) { @version += count }
+
 // R14. The run keeps what it held, so that repeats are still recognised.
 pub fn Run.void(edit self) fails Refusal {
   if @phase is :final { fail :state }

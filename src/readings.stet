@@ -1,0 +1,73 @@
+// The readings of every run. Each device's stamps in a run are one row, so storing a reading
+// rewrites at most 200 stamps, however many the run holds.
+import server/store
+import ./fields { Lane, Reading, RunNumber, Source, Stamp }
+
+const max_per_device = 200
+const max_per_meet = 1_000_000
+
+pub type Readings {
+  // The key ends with the source's letter.
+  rows: store.Table<(RunNumber, Lane, u8), Set<Stamp>> = store.Table(),
+  pub readonly total: Size = 0,
+}
+
+pub Readings is store.Tables
+
+pub fn Readings.new() -> Readings { Readings {} }
+
+pub fn Readings.stamps(self, run: RunNumber, lane: Lane, source: Source) -> Set<Stamp> {
+  @rows.get((run, lane, source.letter)) else Set()
+}
+
+pub fn Readings.has(self, run: RunNumber, reading: Reading) -> Bool {
+  @stamps(run, reading.lane, reading.source).has(reading.stamp)
+}
+
+// Returns the readings that the run doesn't hold yet, each once.
+pub fn Readings.new_among(self, run: RunNumber, given: [Reading]) -> List<Reading> {
+  claim every reading: Reading {
+    result.has(reading) == (given.has(reading) and not @has(run, reading))
+  }
+
+  var fresh = List<Reading>()
+  for reading in given {
+    if not @has(run, reading) { fresh.push_unique(reading) }
+  }
+
+  fresh
+}
+
+pub fn Readings.has_room(self, run: RunNumber, fresh: [Reading]) -> Bool {
+  fresh.size <= max_per_meet - @total and fresh.all(reading => {
+    added = fresh.count(each => each.lane == reading.lane and each.source == reading.source)
+    @stamps(run, reading.lane, reading.source).size + added <= max_per_device
+  })
+}
+
+// `fresh` comes from `new_among`.
+pub fn Readings.add(edit self, run: RunNumber, fresh: [Reading]) {
+  claim @is_extension_of(old self, run, fresh)
+
+  for at, reading in fresh {
+    invariant @is_extension_of(old self, run, fresh[..at])
+
+    var stamps = @stamps(run, reading.lane, reading.source)
+    stamps.add(reading.stamp)
+    @rows.put((run, reading.lane, reading.source.letter), stamps)
+  }
+
+  @total += fresh.size
+}
+
+// Whether every run holds just what it did before, except that `run` also holds `added`.
+pub spec fn Readings.is_extension_of(
+  self,
+  before: Readings,
+  run: RunNumber,
+  added: [Reading],
+) -> Bool {
+  every number: RunNumber, reading: Reading {
+    @has(number, reading) == (before.has(number, reading) or (number == run and added.has(reading)))
+  }
+}
