@@ -2,6 +2,7 @@
 // it's read from a request or from the disk.
 
 pub const max_race_ms = 7_200_000
+pub const max_stamp = 999_999_999_999_999
 
 pub type RunNumber = Int where 1 <= it <= 999_999
 pub type Event = Int where 1 <= it <= 999
@@ -9,7 +10,7 @@ pub type Heat = Int where 1 <= it <= 999
 pub type Lane = Int where 0 <= it <= 9
 pub type Lanes = List<Lane> where it.size > 0 and every i in 1..it.size { it[i - 1] < it[i] }
 pub type RaceTime = Int where 1 <= it <= max_race_ms
-pub type Stamp = Int where 0 <= it <= 999_999_999_999_999  // Milliseconds on the pool clock.
+pub type Stamp = Int where 0 <= it <= max_stamp  // Milliseconds on the pool clock.
 
 // What ARM says about a run. `min_time` is the shortest believable race time.
 pub data Setup { event: Event, heat: Heat, lanes: Lanes, min_time: RaceTime }
