@@ -72,7 +72,7 @@ test "a repeat gets OK in any state, and doesn't bring a run back" {
 }
 
 test "a run has to exist" {
-  play_new_meet("{each("START 1 5", "HIT 1 1:P:5", "STOP 1 5", "VOID 1")} => ERR NORUN")
+  play_new_meet("{each("START 1 5", "HIT 1 1:P:5", "STOP 1 5", "VOID 1", "RESULT 1")} => ERR NORUN")
 }
 
 test "a meet holds 5,000 runs, void ones included" {

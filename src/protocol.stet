@@ -17,7 +17,7 @@ pub type Command =
   | stop(RunNumber, Stamp)
   | void(RunNumber)
 
-pub type Query = status
+pub type Query = status | result(RunNumber)
 
 // Returns the tag for the reply, whatever else is wrong with the datagram.
 pub fn reply_tag(datagram: [u8]) -> Text {
@@ -53,6 +53,7 @@ table Verb | word: Str | min_fields: Int {
   stop     | "STOP"    | 2
   void     | "VOID"    | 1
   status   | "STATUS"  | 0
+  result   | "RESULT"  | 1
 }
 
 fn parse_request(word: [u8], values: [[u8]]) -> Request fails Refusal {
@@ -64,6 +65,7 @@ fn parse_request(word: [u8], values: [[u8]]) -> Request fails Refusal {
 fn parse_fields(verb: Verb, values: [[u8]]) -> Request? {
   match (verb, values) {
     (:status, []) => :query(:status)
+    (:result, [run]) => :query(:result(try parse_run(run)))
     else => :command(try parse_command(verb, values))
   }
 }
