@@ -11,6 +11,7 @@ pub type Lane = Int where 0 <= it <= 9
 pub type Lanes = List<Lane> where it.size > 0 and every i in 1..it.size { it[i - 1] < it[i] }
 pub type RaceTime = Int where 1 <= it <= max_race_ms
 pub type Stamp = Int where 0 <= it <= max_stamp  // Milliseconds on the pool clock.
+pub type Version = Int where 0 <= it <= 999_999_999
 
 // What ARM says about a run. `min_time` is the shortest believable race time.
 pub data Setup { event: Event, heat: Heat, lanes: Lanes, min_time: RaceTime }
@@ -23,3 +24,6 @@ pub table Source | letter: u8 {
 }
 
 pub data Reading { lane: Lane, source: Source, stamp: Stamp }
+
+// What the referee says of a lane. `auto` leaves it to the readings.
+pub type Ruling = time(RaceTime) | disqualified | did_not_start | did_not_finish | auto

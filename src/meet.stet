@@ -1,7 +1,7 @@
 // The meet's stored state, and the requests that change it.
 import server/saved_state
 import server/store
-import ./fields { Event, Heat, Reading, RunNumber, Setup, Stamp }
+import ./fields { Event, Heat, Lane, Reading, Ruling, RunNumber, Setup, Stamp, Version }
 import ./readings { Readings }
 import ./refusal { Refusal }
 import ./runs { Run }
@@ -99,6 +99,11 @@ pub fn Meet.hit(edit self, number: RunNumber, given: [Reading]) -> Size fails Re
 
 pub fn Meet.stop(edit self, number: RunNumber, stamp: Stamp) fails Refusal {
   @edit_run(number, run => run.stop(stamp))
+}
+
+pub fn Meet.rule(edit self, number: RunNumber, version: Version, lane: Lane, ruling: Ruling)
+    fails Refusal {
+  @edit_run(number, run => run.rule(version, lane, ruling))
 }
 
 pub fn Meet.void(edit self, number: RunNumber) fails Refusal {

@@ -72,7 +72,9 @@ test "a repeat gets OK in any state, and doesn't bring a run back" {
 }
 
 test "a run has to exist" {
-  play_new_meet("{each("START 1 5", "HIT 1 1:P:5", "STOP 1 5", "VOID 1", "RESULT 1")} => ERR NORUN")
+  play_new_meet(
+    "{each("START 1 5", "HIT 1 1:P:5", "STOP 1 5", "RULE 1 0 1 DQ", "VOID 1", "RESULT 1")} => ERR NORUN"
+  )
 }
 
 test "a meet holds 5,000 runs, void ones included" {
@@ -118,5 +120,25 @@ test "a source holds 200 readings in each lane of each run" {
     HIT 1 1:P:199 1:P:200 1:P:200 1:A:1 2:P:1 => OK 3
     HIT 1 1:P:201 => ERR FULL
     HIT 1 1:P:200 => OK 0
+    """)
+}
+
+test "RULE's checks come in order, after its repeat" {
+  play_new_meet("""
+    ARM 1 7 1 1,2 50 => OK
+    START 1 100 => OK
+    RULE 1 9 3 DQ => ERR STATE
+    STOP 1 200 => OK
+    RULE 1 9 3 DQ => ERR LANE
+    RULE 1 1 1 DQ => ERR STALE
+    RULE 1 2 1 DQ => OK
+    RULE 1 2 1 DQ => OK
+    RULE 1 2 1 DNS => ERR STALE
+    RULE 1 2 2 DQ => ERR STALE
+    RULE 1 3 1 AUTO => OK
+    RULE 1 2 1 DQ => ERR STALE
+    VOID 1 => OK
+    RULE 1 3 1 AUTO => OK
+    RESULT 1 => OK 1 7 1 VOID 4 1:-:NONE:-:OK 2:-:NONE:-:OK
     """)
 }

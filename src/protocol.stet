@@ -1,7 +1,9 @@
 // Reads a datagram as a request. The checks are in the order of the spec's list of failures.
 must not panic
 
-import ./fields { Event, Heat, Lane, Lanes, RaceTime, Reading, RunNumber, Setup, Source, Stamp }
+import ./fields {
+  Event, Heat, Lane, Lanes, RaceTime, Reading, Ruling, RunNumber, Setup, Source, Stamp, Version,
+}
 import ./refusal { Refusal }
 
 const max_request_size = 1_200
@@ -15,6 +17,7 @@ pub type Command =
   | start(RunNumber, Stamp)
   | hit(RunNumber, List<Reading>)
   | stop(RunNumber, Stamp)
+  | rule(RunNumber, Version, Lane, Ruling)
   | void(RunNumber)
 
 pub type Query = status | result(RunNumber)
@@ -51,6 +54,7 @@ table Verb | word: Str | min_fields: Int {
   start    | "START"   | 2
   hit      | "HIT"     | 2
   stop     | "STOP"    | 2
+  rule     | "RULE"    | 4
   void     | "VOID"    | 1
   status   | "STATUS"  | 0
   result   | "RESULT"  | 1
@@ -76,11 +80,17 @@ fn parse_command(verb: Verb, values: [[u8]]) -> Command? {
       event: try Event.of(try parse_number(event)),
       heat: try Heat.of(try parse_number(heat)),
       lanes: try parse_lanes(lanes),
-      min_time: try RaceTime.of(try parse_number(min_time)),
+      min_time: try parse_race_time(min_time),
     })
     (:start, [run, stamp]) => :start(try parse_run(run), try parse_stamp(stamp))
     (:hit, [run, ..]) => :hit(try parse_run(run), try parse_readings(values[1..]))
     (:stop, [run, stamp]) => :stop(try parse_run(run), try parse_stamp(stamp))
+    (:rule, [run, version, lane, value]) => :rule(
+      try parse_run(run),
+      try parse_version(version),
+      try parse_lane(lane),
+      try parse_ruling(value),
+    )
     (:void, [run]) => :void(try parse_run(run))
     else => none
   }
@@ -96,6 +106,20 @@ fn parse_run(word: [u8]) -> RunNumber? { RunNumber.of(try parse_number(word)) }
 fn parse_lane(word: [u8]) -> Lane? { Lane.of(try parse_number(word)) }
 
 fn parse_stamp(word: [u8]) -> Stamp? { Stamp.of(try parse_number(word)) }
+
+fn parse_version(word: [u8]) -> Version? { Version.of(try parse_number(word)) }
+
+fn parse_race_time(word: [u8]) -> RaceTime? { RaceTime.of(try parse_number(word)) }
+
+fn parse_ruling(word: [u8]) -> Ruling? {
+  match word {
+    "DQ" => :disqualified
+    "DNS" => :did_not_start
+    "DNF" => :did_not_finish
+    "AUTO" => :auto
+    else => :time(try parse_race_time(word))
+  }
+}
 
 fn parse_lanes(word: [u8]) -> Lanes? {
   var lanes = List<Lane>()

@@ -74,3 +74,11 @@ test "one bad reading makes the whole HIT malformed" {
     each("1:p:5", "1:D:5", "1:PA:5", "1::5", "1:P", "1:P:", ":P:5", "1:P:5:", "10:P:5", "1:P:05")
   expect verdict("a HIT 1 1:P:4 {reading}") == "a MALFORMED"
 }
+
+test "a RULE has a version, a lane and a value" {
+  expect parse("a RULE 1 999999999 9 7200000")
+    == :command(:rule(1, 999_999_999, 9, :time(7_200_000)))
+  expect verdict("a RULE 1 0 0") == "a MISSING"
+  values = each("1000000000 0 DQ", "0 10 DQ", "0 0 dq", "0 0 0", "0 0 7200001", "0 0 DQ DQ")
+  expect verdict("a RULE 1 {values}") == "a MALFORMED"
+}

@@ -12,5 +12,6 @@ pub table Refusal | word: Str {
   state           | "STATE"
   clock           | "CLOCK"
   lane            | "LANE"
+  stale           | "STALE"
   full            | "FULL"
 }

@@ -11,6 +11,7 @@ pub fn run_command(edit state: Meet, command: Command) -> Text fails Refusal {
     :start(number, stamp) => state.start(number, stamp)
     :hit(number, readings) => return "OK {state.hit(number, readings)}"
     :stop(number, stamp) => state.stop(number, stamp)
+    :rule(number, version, lane, ruling) => state.rule(number, version, lane, ruling)
     :void(number) => state.void(number)
   }
 

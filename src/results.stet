@@ -23,8 +23,19 @@ pub fn entries(number: RunNumber, run: Run, stored: Readings) -> List<Entry> {
 }
 
 fn settle_lane(number: RunNumber, run: Run, lane: Lane, stored: Readings) -> Outcome {
-  if run.phase is :void { return Outcome { time: none, basis: :no_time, flag: :ok } }
+  if run.phase is :void { return without_time(:no_time) }
+  match run.ruling(lane) {
+    :time(time) => Outcome { time, basis: :manual, flag: :ok }
+    :disqualified => without_time(:disqualified)
+    :did_not_start => without_time(:did_not_start)
+    :did_not_finish => without_time(:did_not_finish)
+    :auto => settle_by_readings(number, run, lane, stored)
+  }
+}
 
+fn without_time(basis: Basis) -> Outcome { Outcome { time: none, basis, flag: :ok } }
+
+fn settle_by_readings(number: RunNumber, run: Run, lane: Lane, stored: Readings) -> Outcome {
   pad_time = time_from(run, stored.stamps(number, lane, :pad))
   button_times = buttons.filter_map(button => time_from(run, stored.stamps(number, lane, button)))
   timing.settle(pad_time, button_times)

@@ -46,3 +46,19 @@ test "a late reading counts for its own heat, and never for the next" {
     RESULT 2 => OK 2 7 2 RUNNING 2 4:-:NONE:-:CHECK
     """)
 }
+
+test "a ruling stands over the readings until AUTO removes it" {
+  play_new_meet("""
+    ARM 1 7 1 1,2,3,4 50 => OK
+    START 1 0 => OK
+    STOP 1 1000 => OK
+    RULE 1 2 1 19 => OK
+    RULE 1 3 2 DQ => OK
+    RULE 1 4 3 DNS => OK
+    RULE 1 5 4 DNF => OK
+    HIT 1 1:P:900 2:A:800 => OK 2
+    RESULT 1 => OK 1 7 1 STOPPED 8 1:0.01:MANUAL:1:OK 2:-:DQ:-:OK 3:-:DNS:-:OK 4:-:DNF:-:OK
+    RULE 1 8 2 AUTO => OK
+    RESULT 1 => OK 1 7 1 STOPPED 9 1:0.01:MANUAL:1:OK 2:0.80:SINGLE:2:CHECK 3:-:DNS:-:OK 4:-:DNF:-:OK
+    """)
+}

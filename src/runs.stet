@@ -1,6 +1,6 @@
 // One attempt to swim a heat, and the rules that need no other run.
 import server/store
-import ./fields { Setup, Stamp }
+import ./fields { Lane, Ruling, Setup, Stamp, Version }
 import ./refusal { Refusal }
 
 pub table Phase | word: Str | is_active: Bool {
@@ -11,12 +11,16 @@ pub table Phase | word: Str | is_active: Bool {
   void          | "VOID"    | false
 }
 
+// A RULE that was accepted. It's kept even for AUTO, so that its repeat is recognised.
+data AcceptedRule { version: Version, ruling: Ruling }
+
 pub type Run {
   pub readonly setup: Setup,
   pub readonly phase: Phase = :armed,
   pub readonly start_stamp: Stamp? = none,
   pub readonly stop_stamp: Stamp? = none,
   pub readonly version: Size = 0,
+  last_rules: Map<Lane, AcceptedRule> = Map(),
 }
 
 pub Run is store.Row, Equal
@@ -48,6 +52,19 @@ pub fn Run.takes_readings(self) -> Bool { @phase is :armed | :running | :stopped
 
 // R12
 pub fn Run.count_new_readings(edit self, count: Size) { @version += count }
+
+// R10
+pub fn Run.rule(edit self, version: Version, lane: Lane, ruling: Ruling) fails Refusal {
+  accepted = AcceptedRule { version, ruling }
+  if @last_rules.get(lane) == accepted { return }
+  if @phase is not :stopped { fail :state }
+  if not @setup.lanes.has(lane) { fail :lane }
+  if version != @version { fail :stale }
+  @last_rules[lane] = accepted
+  @version += 1
+}
+
+pub fn Run.ruling(self, lane: Lane) -> Ruling { @last_rules.get(lane)?.ruling else :auto }
 
 // R14. The run keeps what it held, so that repeats are still recognised.
 pub fn Run.void(edit self) fails Refusal {

@@ -11,12 +11,16 @@ pub type Elapsed = Int where 0 <= it <= fields.max_stamp
 
 pub type ButtonTimes = List<Elapsed> where it.size <= 3
 
-pub table Basis | word: Str {
-  pad           | "PAD"
-  median        | "MEDIAN"
-  mean          | "MEAN"
-  single        | "SINGLE"
-  no_time       | "NONE"
+pub table Basis  | word: Str {
+  pad            | "PAD"
+  median         | "MEDIAN"
+  mean           | "MEAN"
+  single         | "SINGLE"
+  no_time        | "NONE"
+  manual         | "MANUAL"
+  disqualified   | "DQ"
+  did_not_start  | "DNS"
+  did_not_finish | "DNF"
 }
 
 pub table Flag | word: Str {
