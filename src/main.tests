@@ -1,5 +1,5 @@
 // These tests run the real main on a simulated network, disk and clock.
-import server/scenarios { checkpoint, power_loss, send_sigterm, set_disk_fault, start }
+import server/scenarios { checkpoint, kill, power_loss, send_sigterm, set_disk_fault, start }
 import server/scenarios { udp_connect_to, wait, write_bytes }
 
 with scenarios
@@ -11,6 +11,28 @@ fn send_from(client: Str, datagram: Str) -> Text {
 }
 
 fn send(datagram: Str) -> Text { send_from("console", datagram) }
+
+test "the owner's example" {
+  scenarios.run(main, () => {
+    expect send("a1 ARM 1 7 1 1,2,3,4 20000\n") == "a1 OK\n"
+    expect send("a2 START 1 100000\n") == "a2 OK\n"
+    expect send(
+      "a3 HIT 1 1:P:110000 1:P:130129 1:A:130200 2:A:130100 2:B:130151 3:P:132000 3:A:131000 3:B:131100 3:C:131900\n"
+    ) == "a3 OK 9\n"
+    expect send("a4 STOP 1 140000\n") == "a4 OK\n"
+    expect send("a5 ARM 2 7 2 1,4 20000\n") == "a5 OK\n"
+    expect send("a6 START 2 140000\n") == "a6 ERR CLOCK\n"
+
+    kill()
+    start([])
+    expect send("a7 HIT 1 4:P:133456 1:P:130129\n") == "a7 OK 1\n"
+    expect send("a8 HIT 1 4:P:133000 1:X:130000\n") == "a8 ERR MALFORMED\n"
+    expect send("a9 RESULT 1\n")
+      == "a9 OK 1 7 1 STOPPED 12 1:30.12:PAD:1:OK 2:30.12:MEAN:1:OK 3:31.10:MEDIAN:3:CHECK 4:33.45:PAD:4:OK\n"
+    expect send("b1 RESULT 2\n") == "b1 OK 2 7 2 ARMED 0 1:-:NONE:-:CHECK 4:-:NONE:-:CHECK\n"
+    expect send("b2 FINAL 1 12\n") == "b2 ERR REVIEW\n"
+  })
+}
 
 test "an armed run survives a power failure" {
   scenarios.run(main, () => {

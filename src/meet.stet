@@ -4,6 +4,7 @@ import server/store
 import ./fields { Event, Heat, Lane, Reading, Ruling, RunNumber, Setup, Stamp, Version }
 import ./readings { Readings }
 import ./refusal { Refusal }
+import ./results
 import ./runs { Run }
 
 const max_runs = 5_000
@@ -104,6 +105,12 @@ pub fn Meet.stop(edit self, number: RunNumber, stamp: Stamp) fails Refusal {
 pub fn Meet.rule(edit self, number: RunNumber, version: Version, lane: Lane, ruling: Ruling)
     fails Refusal {
   @edit_run(number, run => run.rule(version, lane, ruling))
+}
+
+pub fn Meet.finalize(edit self, number: RunNumber, version: Version) fails Refusal {
+  entries = results.entries(number, @run(number), @readings)
+  needs_review = entries.any(entry => entry.flag is :check)
+  @edit_run(number, run => run.finalize(version, needs_review))
 }
 
 pub fn Meet.void(edit self, number: RunNumber) fails Refusal {

@@ -73,7 +73,7 @@ test "a repeat gets OK in any state, and doesn't bring a run back" {
 
 test "a run has to exist" {
   play_new_meet(
-    "{each("START 1 5", "HIT 1 1:P:5", "STOP 1 5", "RULE 1 0 1 DQ", "VOID 1", "RESULT 1")} => ERR NORUN"
+    "{each("START 1 5", "HIT 1 1:P:5", "STOP 1 5", "RULE 1 0 1 DQ", "FINAL 1 0", "VOID 1", "RESULT 1")} => ERR NORUN"
   )
 }
 
@@ -140,5 +140,29 @@ test "RULE's checks come in order, after its repeat" {
     VOID 1 => OK
     RULE 1 3 1 AUTO => OK
     RESULT 1 => OK 1 7 1 VOID 4 1:-:NONE:-:OK 2:-:NONE:-:OK
+    """)
+}
+
+test "the referee signs only the result that they read, and then it stands" {
+  play_new_meet("""
+    ARM 1 7 1 1 50 => OK
+    START 1 100 => OK
+    FINAL 1 9 => ERR STATE
+    STOP 1 200 => OK
+    FINAL 1 1 => ERR STALE
+    FINAL 1 2 => ERR REVIEW
+    HIT 1 1:P:190 => OK 1
+    FINAL 1 2 => ERR STALE
+    FINAL 1 3 => OK
+    FINAL 1 3 => OK
+    FINAL 1 2 => ERR STATE
+    HIT 1 1:P:190 => OK 0
+    HIT 1 1:P:180 => ERR STATE
+    RULE 1 3 1 DQ => ERR STATE
+    VOID 1 => ERR STATE
+    ARM 2 7 1 1 50 => ERR DUPLICATE
+    ARM 2 7 2 1 50 => OK
+    START 2 200 => ERR CLOCK
+    RESULT 1 => OK 1 7 1 FINAL 3 1:0.09:PAD:1:OK
     """)
 }

@@ -18,6 +18,7 @@ pub type Command =
   | hit(RunNumber, List<Reading>)
   | stop(RunNumber, Stamp)
   | rule(RunNumber, Version, Lane, Ruling)
+  | final(RunNumber, Version)
   | void(RunNumber)
 
 pub type Query = status | result(RunNumber)
@@ -55,6 +56,7 @@ table Verb | word: Str | min_fields: Int {
   hit      | "HIT"     | 2
   stop     | "STOP"    | 2
   rule     | "RULE"    | 4
+  final    | "FINAL"   | 2
   void     | "VOID"    | 1
   status   | "STATUS"  | 0
   result   | "RESULT"  | 1
@@ -91,6 +93,7 @@ fn parse_command(verb: Verb, values: [[u8]]) -> Command? {
       try parse_lane(lane),
       try parse_ruling(value),
     )
+    (:final, [run, version]) => :final(try parse_run(run), try parse_version(version))
     (:void, [run]) => :void(try parse_run(run))
     else => none
   }

@@ -51,9 +51,10 @@ test "lanes are strictly ascending" {
 }
 
 test "each verb has its number of fields" {
-  expect verdict("a {each("START 1", "STOP 1", "VOID", "RESULT")}") == "a MISSING"
-  expect verdict("a {each("START 1 1 1", "STOP 1 1 1", "VOID 1 1", "STATUS 1", "RESULT 1 1")}")
-    == "a MALFORMED"
+  expect verdict("a {each("START 1", "STOP 1", "FINAL 1", "VOID", "RESULT")}") == "a MISSING"
+  expect verdict(
+    "a {each("START 1 1 1", "STOP 1 1 1", "FINAL 1 1 1", "VOID 1 1", "STATUS 1", "RESULT 1 1")}"
+  ) == "a MALFORMED"
 }
 
 test "a stamp has at most 15 digits" {

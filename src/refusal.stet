@@ -13,5 +13,6 @@ pub table Refusal | word: Str {
   clock           | "CLOCK"
   lane            | "LANE"
   stale           | "STALE"
+  review          | "REVIEW"
   full            | "FULL"
 }

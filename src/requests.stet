@@ -12,6 +12,7 @@ pub fn run_command(edit state: Meet, command: Command) -> Text fails Refusal {
     :hit(number, readings) => return "OK {state.hit(number, readings)}"
     :stop(number, stamp) => state.stop(number, stamp)
     :rule(number, version, lane, ruling) => state.rule(number, version, lane, ruling)
+    :final(number, version) => state.finalize(number, version)
     :void(number) => state.void(number)
   }
 

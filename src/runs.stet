@@ -66,6 +66,15 @@ pub fn Run.rule(edit self, version: Version, lane: Lane, ruling: Ruling) fails R
 
 pub fn Run.ruling(self, lane: Lane) -> Ruling { @last_rules.get(lane)?.ruling else :auto }
 
+// R13. `needs_review` says whether any lane is flagged CHECK.
+pub fn Run.finalize(edit self, version: Version, needs_review: Bool) fails Refusal {
+  if @phase is :final and version == @version { return }
+  if @phase is not :stopped { fail :state }
+  if version != @version { fail :stale }
+  if needs_review { fail :review }
+  @phase = :final
+}
+
 // R14. The run keeps what it held, so that repeats are still recognised.
 pub fn Run.void(edit self) fails Refusal {
   if @phase is :final { fail :state }
