@@ -29,7 +29,24 @@ pub type Meet {
 pub Meet is store.Tables
 
 pub Meet is saved_state.Stored {
-  fn rules(_before: Meet, _after: Meet, edit _tx: saved_state.Tx) {}
+  // This runs after every change, and nothing is saved if a rule is broken. A result depends only
+  // on its run's row and readings, so together they keep an official one as it is (P7).
+  fn rules(before: Meet, after: Meet, edit tx: saved_state.Tx) {
+    final_runs_stand = after.runs.all_old_rows(before.runs, run => run.phase is not :final)
+    kept_final_runs = tx.keeps_rule("a final run never changes", final_runs_stand)
+    proved require kept_final_runs
+
+    // This is what lets FINAL tell that a reading came in after the referee looked (R13).
+    readings_move_version = after.readings.all_changed_runs(before.readings, number => {
+      before.runs.get(number) is some(was)
+        and after.runs.get(number) is some(now)
+        and now.version > was.version
+    })
+
+    kept_versions =
+      tx.keeps_rule("a run's readings change only with its version", readings_move_version)
+    proved require kept_versions
+  }
 }
 
 pub const database = saved_state.Database<Meet>.new()
@@ -77,6 +94,17 @@ pub fn Meet.hit(edit self, number: RunNumber, given: [Reading]) -> Size fails Re
   // Stamps are kept in sets, so each is held once.
   claim if succeeds { @readings.is_extension_of(old @readings, number, given) }
   claim @runs.differs_only_at(old @runs, number)
+  claim @readings.differs_only_in(old @readings, number)
+
+  // The version rises by the number in the reply, and a repeat changes nothing (R12 and R16).
+  claim if succeeds {
+    (old @runs).row(number) is some(was)
+      and @runs.row(number) is some(now)
+      and now.version == was.version + result
+      and now.phase == was.phase
+  }
+
+  claim if succeeds and result == 0 { identical(self, old self) }
 
   // A run that still takes readings refuses those of its own lanes only for lack of room.
   claim if (old @runs).row(number) is some(named)

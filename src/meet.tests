@@ -166,3 +166,33 @@ test "the referee signs only the result that they read, and then it stands" {
     RESULT 1 => OK 1 7 1 FINAL 3 1:0.09:PAD:1:OK
     """)
 }
+
+// Returns whether the store's rules allow this edit, when run 1 is final and run 2 is armed.
+fn is_allowed(make_edit: fn(edit Meet) fails Refusal) -> Bool {
+  var before = Meet()
+  play(edit before, """
+    ARM 1 7 1 1 50 => OK
+    START 1 100 => OK
+    HIT 1 1:P:190 => OK 1
+    STOP 1 200 => OK
+    FINAL 1 3 => OK
+    ARM 2 7 2 1 50 => OK
+    """)
+
+  var after = copy before, tx = saved_state.fake_tx("", Moment.epoch())
+  make_edit(edit after)
+  saved_state.run_rules(before, after, edit tx)
+  tx.broken_rule is none
+}
+
+test "the store refuses to change a final run" {
+  expect is_allowed(state => state.edit_run(2, run => run.count_new_readings(1)))
+  expect not is_allowed(state => state.edit_run(1, run => run.count_new_readings(1)))
+  expect not is_allowed(state => state.runs.remove(1))
+}
+
+test "the store refuses a reading that leaves the version alone" {
+  reading = Reading { lane: 1, source: :pad, stamp: 180 }
+  expect is_allowed(state => { _ = state.hit(2, [reading]) })
+  expect not is_allowed(state => state.readings.add(each(1, 2), [reading]))
+}

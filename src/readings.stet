@@ -48,9 +48,11 @@ pub fn Readings.has_room(self, run: RunNumber, fresh: [Reading]) -> Bool {
 // `fresh` comes from `new_among`.
 pub fn Readings.add(edit self, run: RunNumber, fresh: [Reading]) {
   claim @is_extension_of(old self, run, fresh)
+  claim @differs_only_in(old self, run)
 
   for at, reading in fresh {
     invariant @is_extension_of(old self, run, fresh[..at])
+    invariant @differs_only_in(old self, run)
 
     var stamps = @stamps(run, reading.lane, reading.source)
     stamps.add(reading.stamp)
@@ -70,4 +72,20 @@ pub spec fn Readings.is_extension_of(
   every number: RunNumber, reading: Reading {
     @has(number, reading) == (before.has(number, reading) or (number == run and added.has(reading)))
   }
+}
+
+// Whether the rows of every other run are just as they were.
+pub spec fn Readings.differs_only_in(self, before: Readings, run: RunNumber) -> Bool {
+  every key: (RunNumber, Lane, u8) {
+    key.0 == run or identical(@rows.row(key), before.rows.row(key))
+  }
+}
+
+// Whether `rule` holds of each run whose readings differ from those in `before`.
+pub inline fn Readings.all_changed_runs(
+  self,
+  before: Readings,
+  rule: fn(RunNumber) -> Bool,
+) -> Bool {
+  @rows.all_changes(before.rows, (key, _, _) => rule(key.0))
 }
