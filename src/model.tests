@@ -1,0 +1,163 @@
+// A slow, plain meet, written from the spec's words. It uses none of the server's code, and takes
+// only well-formed requests, with no tag. It leaves out the limits, which have tests of their own.
+
+data ModelRun {
+  // The fields of its ARM: run, event, heat, lanes and min.
+  arm: List<Text>,
+  state: Text = "ARMED",
+  start: Int? = none,
+  stop: Int? = none,
+  readings: List<Text> = [],
+  // The fields of each accepted RULE: run, version, lane and value.
+  rules: List<List<Text>> = [],
+}
+
+data Settled { ms: Int?, basis: Text, flag: Text }
+
+pub type Model { runs: List<ModelRun> = [] }
+
+pub fn Model.new() -> Model { Model {} }
+
+pub fn Model.run_count(self) -> Int { @runs.size }
+
+pub fn Model.version(self, number: Int) -> Int { @runs.get(number - 1)?.version() else 0 }
+
+fn int(word: Str) -> Int { word.to_int() else panic("the request is well formed") }
+
+pub fn Model.ask(edit self, request: Str) -> Text {
+  words = request.words().map(word => "{word}")
+  verb = words[0]
+  values = copy words[1..]
+  active = @runs.find_where(run => run.state == "ARMED" or run.state == "RUNNING")
+  if verb == "STATUS" {
+    return "OK {@runs.size + 1} {if active is some(at) { "{at + 1}" } else { "-" }}"
+  }
+
+  number = int(values[0])
+  if verb == "ARM" {
+    if number <= @runs.size {
+      return if @runs[number - 1].arm == values { "OK" } else { "ERR CONFLICT" }
+    }
+
+    if number != @runs.size + 1 { return "ERR SEQUENCE" }
+    if active is not none { return "ERR BUSY" }
+    if @runs.any(run => run.state != "VOID" and run.arm[1..3] == values[1..3]) {
+      return "ERR DUPLICATE"
+    }
+
+    @runs.push(ModelRun { arm: values })
+    return "OK"
+  }
+
+  if number > @runs.size { return "ERR NORUN" }
+  ended = @runs.filter(run => run.state == "STOPPED" or run.state == "FINAL")
+  edit run = @runs[number - 1]
+  match verb {
+    "START" => run.ask_start(int(values[1]), ended.filter_map(other => other.stop))
+    "STOP" => run.ask_stop(int(values[1]))
+    "HIT" => run.ask_hit(values[1..])
+    "RULE" => run.ask_rule(values)
+    "FINAL" => run.ask_final(int(values[1]))
+    "VOID" => run.ask_void()
+    else => "OK {run.arm[..3].join(" ")} {run.state} {run.version()} {run.entries().join(" ")}"
+  }
+}
+
+fn ModelRun.ask_start(edit self, stamp: Int, stops: [Int]) -> Text {
+  if @start == stamp { return "OK" }
+  if @state != "ARMED" { return "ERR STATE" }
+  if not stops.all(stop => stamp > stop) { return "ERR CLOCK" }
+  @start = stamp
+  @state = "RUNNING"
+  "OK"
+}
+
+fn ModelRun.ask_stop(edit self, stamp: Int) -> Text {
+  if @stop == stamp { return "OK" }
+  if @state != "RUNNING" { return "ERR STATE" }
+  if not (@start is some(start) and start < stamp <= start + 7_200_000) { return "ERR CLOCK" }
+  @stop = stamp
+  @state = "STOPPED"
+  "OK"
+}
+
+fn ModelRun.ask_hit(edit self, readings: [Text]) -> Text {
+  if readings.all(reading => @readings.has(reading)) { return "OK 0" }
+  if @state == "FINAL" or @state == "VOID" { return "ERR STATE" }
+  if not readings.all(reading => @lanes().has(reading[..1])) { return "ERR LANE" }
+  count_before = @readings.size
+  for reading in readings { @readings.push_unique(reading) }
+  "OK {@readings.size - count_before}"
+}
+
+fn ModelRun.ask_rule(edit self, values: List<Text>) -> Text {
+  if @rules.last_where(rule => rule[2] == values[2]) == values { return "OK" }
+  if @state != "STOPPED" { return "ERR STATE" }
+  if not @lanes().has(values[2]) { return "ERR LANE" }
+  if int(values[1]) != @version() { return "ERR STALE" }
+  @rules.push(values)
+  "OK"
+}
+
+fn ModelRun.ask_final(edit self, version: Int) -> Text {
+  if @state == "FINAL" and version == @version() { return "OK" }
+  if @state != "STOPPED" { return "ERR STATE" }
+  if version != @version() { return "ERR STALE" }
+  if @entries().any(entry => entry.ends_with("CHECK")) { return "ERR REVIEW" }
+  @state = "FINAL"
+  "OK"
+}
+
+fn ModelRun.ask_void(edit self) -> Text {
+  if @state == "FINAL" { return "ERR STATE" }
+  @state = "VOID"
+  "OK"
+}
+
+fn ModelRun.lanes(self) -> List<Text> { @arm[3].split(',').map(lane => "{lane}") }
+
+fn ModelRun.version(self) -> Int {
+  [@start, @stop].count(stamp => stamp is not none) + @readings.size + @rules.size
+}
+
+fn ModelRun.time(self, lane: Str, source: Str) -> Int? {
+  start = try @start
+  stamps = @readings.filter_map(reading => reading.strip_prefix("{lane}:{source}:")?.to_int())
+  counting = stamps.filter(stamp => stamp >= start + int(@arm[4]) and stamp <= (@stop else stamp))
+  (try counting.min()) - start
+}
+
+fn ModelRun.settle(self, lane: Str) -> Settled {
+  if @state == "VOID" { return Settled { ms: none, basis: "NONE", flag: "OK" } }
+  if @rules.last_where(rule => rule[2] == lane) is some(rule) and rule[3] != "AUTO" {
+    ms = rule[3].to_int()
+    return Settled { ms, basis: if ms is none { rule[3] } else { "MANUAL" }, flag: "OK" }
+  }
+
+  buttons = ["A", "B", "C"].filter_map(source => @time(lane, source)).sorted()
+  backup: Int? = match buttons.size {
+    0 => none
+    3 => buttons[1]
+    else => buttons.sum() / buttons.size
+  }
+
+  basis = ["NONE", "SINGLE", "MEAN", "MEDIAN"][buttons.size]
+  pad = @time(lane, "P") else {
+    is_sure = buttons.size == 3 or (buttons.size == 2 and buttons[1] - buttons[0] <= 300)
+    return Settled { ms: backup, basis, flag: if is_sure { "OK" } else { "CHECK" } }
+  }
+
+  if (pad - (backup else pad)).abs() <= 300 { return Settled { ms: pad, basis: "PAD", flag: "OK" } }
+  if buttons.size == 1 { return Settled { ms: pad, basis: "PAD", flag: "CHECK" } }
+  Settled { ms: backup, basis, flag: "CHECK" }
+}
+
+fn ModelRun.entries(self) -> List<Text> {
+  cut_times = @lanes().filter_map(lane => @settle(lane).ms.map(ms => ms / 10)).sorted()
+  @lanes().map(lane => {
+    Settled { ms, basis, flag } = @settle(lane)
+    time = ms else return "{lane}:-:{basis}:-:{flag}"
+    place = 1 + (cut_times.find(time / 10) else panic("each time was listed"))
+    "{lane}:{time / 1000}.{time / 100 % 10}{time / 10 % 10}:{basis}:{place}:{flag}"
+  })
+}
