@@ -74,3 +74,109 @@ test "a shutdown waits for a change that has begun" {
     expect since.exit_codes() == [0]
   })
 }
+
+// Leaves run 1 stopped at version 3, with a pad time in its one lane.
+fn swim_a_heat() {
+  expect send("s ARM 1 7 1 1 1000") == "s OK\n"
+  expect send("s START 1 0") == "s OK\n"
+  expect send("s HIT 1 1:P:5000") == "s OK 1\n"
+  expect send("s STOP 1 9000") == "s OK\n"
+}
+
+// Each run has a different fault inside `simulate`: a kill, a power loss, a full disk or a failed
+// sync, at each write and sync in turn.
+test "P6: whatever fails, a HIT is stored whole or not at all, and one that got OK is kept" {
+  scenarios.run(main, () => {
+    swim_a_heat()
+    hit = "h HIT 1 1:P:4000 1:A:3000 1:B:3100"
+    reply = simulate(() => send(hit))
+    expect reply == "h OK 3\n" or reply == ""
+
+    with_all = "r OK 1 7 1 STOPPED 6 1:3.05:MEAN:1:CHECK\n"
+    with_none = "r OK 1 7 1 STOPPED 3 1:5.00:PAD:1:OK\n"
+    found = send("r RESULT 1")
+    expect found == with_all or (found == with_none and reply == "")
+
+    // The OK for a repeat has to be as good as the first would have been.
+    expect send(hit) == if found == with_all { "h OK 0\n" } else { "h OK 3\n" }
+    power_loss()
+    start([])
+    expect send("r RESULT 1") == with_all
+  })
+}
+
+// Sends the requests in turn until one gets no reply. Returns how many got OK.
+fn send_in_turn(requests: [Str]) -> Size {
+  for i, request in requests {
+    reply = send("c {request}")
+    if reply.is_empty() { return i }
+    expect reply == "c OK\n"
+  }
+
+  requests.size
+}
+
+test "P6: whatever fails, a client that repeats its requests gets each done once" {
+  scenarios.run(main, () => {
+    swim_a_heat()
+    requests = ["RULE 1 3 1 4990", "FINAL 1 4", "ARM 2 7 2 1 1000", "START 2 9001", "VOID 2"]
+    answered = simulate(() => send_in_turn(requests))
+
+    // The server is running again, and the client carries on from the request that got no reply.
+    expect answered + send_in_turn(requests[answered..]) == requests.size
+
+    power_loss()
+    start([])
+    expect send("r RESULT 1") == "r OK 1 7 1 FINAL 4 1:4.99:MANUAL:1:OK\n"
+    expect send("r RESULT 2") == "r OK 2 7 2 VOID 1 1:-:NONE:-:OK\n"
+  })
+}
+
+// Sends each request from a client of its own, all at once, and in a different order in each run.
+fn send_together(requests: [Str]) -> List<Text> {
+  simulate(
+    only: [],
+    () => tasks.map_index(requests.size, i => send_from("client-{i}", requests[i])),
+  )
+}
+
+test "when a reading races the referee's signature, just one of them is accepted" {
+  scenarios.run(main, () => {
+    swim_a_heat()
+    replies = send_together(["f FINAL 1 3", "h HIT 1 1:P:4000"])
+    if replies[0] == "f OK\n" {
+      expect replies[1] == "h ERR STATE\n"
+      expect send("r RESULT 1") == "r OK 1 7 1 FINAL 3 1:5.00:PAD:1:OK\n"
+    } else {
+      expect replies == ["f ERR STALE\n", "h OK 1\n"]
+      expect send("r RESULT 1") == "r OK 1 7 1 STOPPED 4 1:4.00:PAD:1:OK\n"
+    }
+  })
+}
+
+test "when consoles arm different heats at once, just one gets the run" {
+  scenarios.run(main, () => {
+    replies = send_together(["a ARM 1 7 1 1 50", "a ARM 1 7 2 1 50", "a ARM 1 7 3 1 50"])
+    expect replies.sorted() == ["a ERR CONFLICT\n", "a ERR CONFLICT\n", "a OK\n"]
+  })
+}
+
+test "P7: no crowd of callers changes a final result" {
+  scenarios.run(main, () => {
+    swim_a_heat()
+    expect send("f FINAL 1 3") == "f OK\n"
+    exchanges: List<(Str, Str)> = [
+      ("x ARM 1 7 1 1 4500", "x ERR CONFLICT\n"),
+      ("x ARM 2 7 2 1 1000", "x OK\n"),
+      ("x START 1 1", "x ERR STATE\n"),
+      ("x HIT 1 1:P:4000", "x ERR STATE\n"),
+      ("x HIT 1 1:P:5000", "x OK 0\n"),
+      ("x STOP 1 4000", "x ERR STATE\n"),
+      ("x RULE 1 3 1 DQ", "x ERR STATE\n"),
+      ("x FINAL 1 3", "x OK\n"),
+      ("x VOID 1", "x ERR STATE\n"),
+    ]
+    expect send_together(exchanges.map(each => each.0)) == exchanges.map(each => "{each.1}")
+    expect send("r RESULT 1") == "r OK 1 7 1 FINAL 3 1:5.00:PAD:1:OK\n"
+  })
+}
