@@ -1,0 +1,108 @@
+#!/usr/bin/env python3
+"""Runs the built server on a real socket and disk: fills a meet to its limits, kills the server,
+and checks that it comes back with the same results."""
+import os
+import socket
+import subprocess
+import time
+
+PORT = int(os.environ["PORT"])
+ALL_LANES = "0,1,2,3,4,5,6,7,8,9"
+RUNS = 5_000
+FULL_RUNS = 125  # Each has 8,000 readings, which makes a million.
+
+client = socket.socket(socket.AF_INET, socket.SOCK_DGRAM)
+client.connect(("127.0.0.1", PORT))
+client.settimeout(30)
+
+
+def exchange(datagram):
+    client.send(datagram)
+    return client.recv(65_536)
+
+
+def ask(request):
+    reply = exchange(f"t {request}".encode()).decode()
+    assert reply.startswith("t ") and reply.endswith("\n"), (request, reply)
+    return reply[2:-1]
+
+
+def expect(request, wanted):
+    reply = ask(request)
+    assert reply == wanted, (request, reply, wanted)
+
+
+def start_server():
+    server = subprocess.Popen([os.environ["PROGRAM"]], env={**os.environ, "DATA": "meet"})
+    for _ in range(1_200):
+        try:
+            ask("STATUS")
+            return server
+        except ConnectionRefusedError:
+            assert server.poll() is None, "the server exited"
+            time.sleep(0.05)
+    server.kill()
+    raise AssertionError("the server didn't start")
+
+
+def check_datagram_sizes():
+    assert exchange(b"") == b"* ERR MISSING\n"
+    assert exchange(b"t " + b"X" * 1_198) == b"t ERR UNKNOWN\n"
+    assert exchange(b"t " + b"X" * 1_199) == b"t ERR TOOLONG\n"
+    assert exchange(b"t " + b"\xff" * 65_505) == b"t ERR TOOLONG\n"
+
+
+def swim_full_run(run):
+    """Gives each of the 40 devices 200 readings, of which lane n's first is at 1 + n/100 s."""
+    start = run * 2_000
+    expect(f"ARM {run} 1 {run} {ALL_LANES} 1000", "OK")
+    expect(f"START {run} {start}", "OK")
+    readings = [
+        f"{lane}:{source}:{start + 1_000 + 10 * lane + late}"
+        for late in reversed(range(200))
+        for lane in range(10)
+        for source in "PABC"
+    ]
+    for at in range(0, len(readings), 100):
+        expect(f"HIT {run} {' '.join(readings[at:at + 100])}", "OK 100")
+    expect(f"STOP {run} {start + 1_999}", "OK")
+
+
+def fill_meet():
+    for run in range(1, FULL_RUNS + 1):
+        swim_full_run(run)
+    for run in range(FULL_RUNS + 1, RUNS):
+        expect(f"ARM {run} 2 1 0 1", "OK")
+        expect(f"VOID {run}", "OK")
+    expect(f"ARM {RUNS} 2 1 0 1", "OK")
+    expect(f"START {RUNS} 999999999999998", "OK")
+    expect(f"STOP {RUNS} 999999999999999", "OK")
+
+
+def check_full_meet():
+    expect("STATUS", f"OK {RUNS + 1} -")
+    expect(f"ARM {RUNS + 1} 3 1 0 1", "ERR FULL")
+    expect(f"HIT {RUNS} 0:P:1", "ERR FULL")
+    expect("HIT 1 0:P:3000", "OK 0")
+    entries = " ".join(f"{lane}:1.0{lane}:PAD:{lane + 1}:OK" for lane in range(10))
+    for run in range(1, FULL_RUNS + 1):
+        expect(f"RESULT {run}", f"OK {run} 1 {run} STOPPED 8002 {entries}")
+
+
+server = start_server()
+try:
+    check_datagram_sizes()
+    fill_meet()
+    check_full_meet()
+
+    server.kill()
+    server.wait()
+    server = start_server()
+    check_full_meet()
+    expect("RULE 1 8002 0 DQ", "OK")
+    expect("FINAL 1 8003", "OK")
+
+    server.terminate()
+    assert server.wait(30) == 0, "the server didn't stop cleanly"
+finally:
+    server.kill()
