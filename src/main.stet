@@ -15,9 +15,6 @@ import ./requests
 // No datagram is larger, so even one that's far too long is received and refused.
 const max_datagram_size = 65_536
 
-// How long a request may wait for the disk, which is also how long it can delay a shutdown.
-const request_timeout = 10s
-
 data Datagram { sender: net.Peer, bytes: List<u8> }
 
 // Returns the reply that follows the tag, once any change is safely on disk.
@@ -53,14 +50,14 @@ fn next_datagram(socket: net.Socket) -> tasks.Next<Datagram> {
   }
 }
 
-// Answers requests one at a time (R1), until it's canceled or the socket fails. A panic ends only
-// the request that it's in.
+// Answers requests one at a time (R1), until it's canceled or the socket fails. A request that has
+// begun is finished, however slow the disk is, and a panic ends only the request that it's in.
 fn serve(socket: net.Socket) {
   tasks.workers<Datagram>(
     max_tasks: 1,
     limits: tasks.request_limits,
     () => next_datagram(socket),
-    datagram => tasks.uncanceled(request_timeout, () => answer(socket, datagram)),
+    datagram => tasks.uncanceled(forever, () => answer(socket, datagram)),
   )
   if not tasks.is_canceled() { fail error.other("the socket failed") }
 }

@@ -105,6 +105,22 @@ test "P6: whatever fails, a HIT is stored whole or not at all, and one that got 
   })
 }
 
+test "P6: a repeat isn't answered while the first copy is still on its way to the disk" {
+  scenarios.run(main, () => {
+    swim_a_heat()
+    set_disk_fault(:slow(15s))
+    expect write_bytes("console", "h HIT 1 1:P:4000", 1s).bytes().is_empty()
+    reply = send_from("pad", "h HIT 1 1:P:4000")
+    power_loss()
+    expect reply == "h OK 0\n"
+    expect send("") == "h OK 1\n"  // This only listens, for the first copy's late reply.
+
+    set_disk_fault(:ok)
+    start([])
+    expect send("r RESULT 1") == "r OK 1 7 1 STOPPED 4 1:4.00:PAD:1:OK\n"
+  })
+}
+
 // Sends the requests in turn until one gets no reply. Returns how many got OK.
 fn send_in_turn(requests: [Str]) -> Size {
   for i, request in requests {
