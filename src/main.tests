@@ -5,10 +5,16 @@ import server/scenarios { udp_connect_to, wait, write_bytes }
 with scenarios
 
 // Sends a datagram from the named client. Returns the reply, which is empty if there wasn't one.
+// The network may repeat a datagram, so like a real client this skips replies to other tags.
 fn send_from(client: Str, datagram: Str) -> Text {
   udp_connect_to(client, 8090)
-  write_bytes(client, datagram, 20s).bytes().utf8_lossy()
+  (tag, _) = datagram.cut(' ')
+  var reply = write_bytes(client, datagram, 20s).bytes().utf8_lossy()
+  while not reply.is_empty() and not reply.starts_with("{tag} ") { reply = receive(client) }
+  reply
 }
+
+fn receive(client: Str) -> Text { write_bytes(client, "", 20s).bytes().utf8_lossy() }
 
 fn send(datagram: Str) -> Text { send_from("console", datagram) }
 
@@ -88,8 +94,8 @@ fn swim_a_heat() {
 test "P6: whatever fails, a HIT is stored whole or not at all, and one that got OK is kept" {
   scenarios.run(main, () => {
     swim_a_heat()
-    hit = "h HIT 1 1:P:4000 1:A:3000 1:B:3100"
-    reply = simulate(() => send(hit))
+    hit = "HIT 1 1:P:4000 1:A:3000 1:B:3100"
+    reply = simulate(() => send("h {hit}"))
     expect reply == "h OK 3\n" or reply == ""
 
     with_all = "r OK 1 7 1 STOPPED 6 1:3.05:MEAN:1:CHECK\n"
@@ -98,7 +104,7 @@ test "P6: whatever fails, a HIT is stored whole or not at all, and one that got 
     expect found == with_all or (found == with_none and reply == "")
 
     // The OK for a repeat has to be as good as the first would have been.
-    expect send(hit) == if found == with_all { "h OK 0\n" } else { "h OK 3\n" }
+    expect send("again {hit}") == if found == with_all { "again OK 0\n" } else { "again OK 3\n" }
     power_loss()
     start([])
     expect send("r RESULT 1") == with_all
@@ -113,7 +119,7 @@ test "P6: a repeat isn't answered while the first copy is still on its way to th
     reply = send_from("pad", "h HIT 1 1:P:4000")
     power_loss()
     expect reply == "h OK 0\n"
-    expect send("") == "h OK 1\n"  // This only listens, for the first copy's late reply.
+    expect receive("console") == "h OK 1\n"
 
     set_disk_fault(:ok)
     start([])
@@ -124,9 +130,10 @@ test "P6: a repeat isn't answered while the first copy is still on its way to th
 // Sends the requests in turn until one gets no reply. Returns how many got OK.
 fn send_in_turn(requests: [Str]) -> Size {
   for i, request in requests {
-    reply = send("c {request}")
+    (tag, _) = request.cut(' ')
+    reply = send(request)
     if reply.is_empty() { return i }
-    expect reply == "c OK\n"
+    expect reply == "{tag} OK\n"
   }
 
   requests.size
@@ -135,7 +142,9 @@ fn send_in_turn(requests: [Str]) -> Size {
 test "P6: whatever fails, a client that repeats its requests gets each done once" {
   scenarios.run(main, () => {
     swim_a_heat()
-    requests = ["RULE 1 3 1 4990", "FINAL 1 4", "ARM 2 7 2 1 1000", "START 2 9001", "VOID 2"]
+    requests = [
+      "a RULE 1 3 1 4990", "b FINAL 1 4", "c ARM 2 7 2 1 1000", "d START 2 9001", "e VOID 2",
+    ]
     answered = simulate(() => send_in_turn(requests))
 
     // The server is running again, and the client carries on from the request that got no reply.
@@ -144,7 +153,7 @@ test "P6: whatever fails, a client that repeats its requests gets each done once
     power_loss()
     start([])
     expect send("r RESULT 1") == "r OK 1 7 1 FINAL 4 1:4.99:MANUAL:1:OK\n"
-    expect send("r RESULT 2") == "r OK 2 7 2 VOID 1 1:-:NONE:-:OK\n"
+    expect send("q RESULT 2") == "q OK 2 7 2 VOID 1 1:-:NONE:-:OK\n"
   })
 }
 
