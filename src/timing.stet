@@ -63,6 +63,15 @@ spec fn backup_time(buttons: [Elapsed]) -> Int {
   }
 }
 
+spec fn backup_basis(buttons: [Elapsed]) -> Basis {
+  match buttons.size {
+    0 => :no_time
+    1 => :single
+    2 => :mean
+    else => :median
+  }
+}
+
 spec fn are_close(a: Int, b: Int) -> Bool { -300 <= a - b <= 300 }
 
 // R9. Settles a lane that has no ruling.
@@ -81,9 +90,23 @@ pub fn settle(pad: Elapsed?, buttons: ButtonTimes) -> Outcome {
     if result.basis is :pad { pad == time } else { time == backup_time(buttons) }
   }
 
+  // Any other basis says how many buttons there were (R8).
+  claim result.basis is :pad or result.basis == backup_basis(buttons)
+
   // A pad and a backup that disagree are never passed without the referee.
   claim if pad is some(touch) and not buttons.is_empty() {
     (result.flag is :ok) == are_close(touch, backup_time(buttons))
+  }
+
+  // A pad by itself is trusted. With no pad, it takes three buttons, or two that agree.
+  claim if pad is not none and buttons.is_empty() { result.flag is :ok }
+  claim if pad is none {
+    (result.flag is :ok) == (buttons.size == 3 or (buttons is [a, b] and are_close(a, b)))
+  }
+
+  // The referee is always asked about a lane with no time, or one that a single button timed.
+  claim if result.flag is :ok {
+    result.time is not none and (pad is not none or buttons.size >= 2)
   }
 
   backup = settle_by_buttons(buttons)
