@@ -10,6 +10,22 @@ pub data Entry { lane: Lane, hundredths: Int?, basis: Basis, place: Int?, flag: 
 
 // R11 and R15. Returns an entry for each of the run's lanes.
 pub fn entries(number: RunNumber, run: Run, stored: Readings) -> List<Entry> {
+  // Each entry shows its own lane's outcome, with the time cut down to hundredths.
+  claim result.size == run.setup.lanes.size
+  claim every i, entry in result {
+    entry.lane == run.setup.lanes[i] and shows(entry, settle_lane(number, run, entry.lane, stored))
+  }
+
+  // Places go by the times that are shown, whatever their flags.
+  claim every entry in result {
+    match entry.hundredths {
+      some(time) => {
+        entry.place == 1 + result.count(other => other.hundredths is some(rival) and rival < time)
+      }
+      none => entry.place is none
+    }
+  }
+
   outcomes = run.setup.lanes.map(lane => settle_lane(number, run, lane, stored))
   times = outcomes.map(outcome => outcome.time.map(time => timing.cut_to_hundredths(time)))
   places = timing.places(times)
@@ -22,7 +38,24 @@ pub fn entries(number: RunNumber, run: Run, stored: Readings) -> List<Entry> {
   })
 }
 
+spec fn shows(entry: Entry, outcome: Outcome) -> Bool {
+  entry.basis == outcome.basis and entry.flag == outcome.flag and match outcome.time {
+    some(ms) => entry.hundredths is some(cut) and cut * 10 <= ms < cut * 10 + 10
+    none => entry.hundredths is none
+  }
+}
+
 fn settle_lane(number: RunNumber, run: Run, lane: Lane, stored: Readings) -> Outcome {
+  // A void run shows nothing (R15). Otherwise the lane's ruling stands, if it has one (R10).
+  claim result == match (run.phase, run.ruling(lane)) {
+    (:void, _) => Outcome { time: none, basis: :no_time, flag: :ok }
+    (_, :time(time)) => Outcome { time, basis: :manual, flag: :ok }
+    (_, :disqualified) => Outcome { time: none, basis: :disqualified, flag: :ok }
+    (_, :did_not_start) => Outcome { time: none, basis: :did_not_start, flag: :ok }
+    (_, :did_not_finish) => Outcome { time: none, basis: :did_not_finish, flag: :ok }
+    (_, :auto) => settle_by_readings(number, run, lane, stored)
+  }
+
   if run.phase is :void { return without_time(:no_time) }
   match run.ruling(lane) {
     :time(time) => Outcome { time, basis: :manual, flag: :ok }
@@ -36,13 +69,53 @@ fn settle_lane(number: RunNumber, run: Run, lane: Lane, stored: Readings) -> Out
 fn without_time(basis: Basis) -> Outcome { Outcome { time: none, basis, flag: :ok } }
 
 fn settle_by_readings(number: RunNumber, run: Run, lane: Lane, stored: Readings) -> Outcome {
-  pad_time = time_from(run, stored.stamps(number, lane, :pad))
-  button_times = buttons.filter_map(button => time_from(run, stored.stamps(number, lane, button)))
+  // R9's table is given this lane's pad, and each of its three buttons once.
+  claim result == timing.settle(
+    device_time(number, run, lane, :pad, stored),
+    listed(device_time(number, run, lane, :button_a, stored))
+      + listed(device_time(number, run, lane, :button_b, stored))
+      + listed(device_time(number, run, lane, :button_c, stored)),
+  )
+
+  // The time is never that of a start or a turn, or of a touch after the race was stopped.
+  claim if result.time is some(time) {
+    run.start_stamp is some(start)
+      and time >= run.setup.min_time
+      and if run.stop_stamp is some(stop) { start + time <= stop }
+  }
+
+  pad_time = device_time(number, run, lane, :pad, stored)
+  button_times = buttons.filter_map(button => device_time(number, run, lane, button, stored))
   timing.settle(pad_time, button_times)
 }
 
-// R7. Returns the time that one source's stamps give.
-fn time_from(run: Run, stamps: Set<Stamp>) -> Elapsed? {
-  stamp = try timing.pick(stamps.keys(), run.start_stamp, run.setup.min_time, run.stop_stamp)
+spec fn listed(time: Elapsed?) -> [Elapsed] {
+  if time is some(ms) { [ms] } else { [] }
+}
+
+// R7. Returns the time that one of the lane's sources gives.
+fn device_time(
+  number: RunNumber,
+  run: Run,
+  lane: Lane,
+  source: Source,
+  stored: Readings,
+) -> Elapsed? {
+  // The time is that of a reading that counts, from this device in this run.
+  claim if result is some(time) {
+    run.start_stamp is some(start)
+      and stored.stamps(number, lane, source).has(start + time)
+      and timing.counts(start + time, start, run.setup.min_time, run.stop_stamp)
+  }
+
+  // If any of its readings counts, there's a time, and it's no later than that reading.
+  claim every stamp in stored.stamps(number, lane, source) {
+    if timing.counts(stamp, run.start_stamp, run.setup.min_time, run.stop_stamp) {
+      result is some(time) and run.start_stamp is some(start) and start + time <= stamp
+    }
+  }
+
+  stamps = stored.stamps(number, lane, source).keys()
+  stamp = try timing.pick(stamps, run.start_stamp, run.setup.min_time, run.stop_stamp)
   stamp - try run.start_stamp
 }

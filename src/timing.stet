@@ -32,7 +32,7 @@ pub data Outcome { time: Elapsed?, basis: Basis, flag: Flag }
 
 // ## Picking
 
-spec fn counts(stamp: Int, start: Stamp?, min_time: Int, stop: Stamp?) -> Bool {
+pub spec fn counts(stamp: Int, start: Stamp?, min_time: Int, stop: Stamp?) -> Bool {
   start is some(started) and stamp >= started + min_time and if stop is some(end) { stamp <= end }
 }
 
