@@ -119,3 +119,57 @@ fn device_time(
   stamp = try timing.pick(stamps, run.start_stamp, run.setup.min_time, run.stop_stamp)
   stamp - try run.start_stamp
 }
+
+// ## What a result depends on
+
+// Whether `a` and `b` hold the same readings for this lane of this run, in whatever order.
+pub spec fn agree_on_lane(a: Readings, b: Readings, number: RunNumber, lane: Lane) -> Bool {
+  every source: Source, stamp: Stamp {
+    a.stamps(number, lane, source).has(stamp) == b.stamps(number, lane, source).has(stamp)
+  }
+}
+
+// Whether two runs differ in nothing that a result is worked out from.
+pub spec fn are_timed_alike(a: Run, b: Run) -> Bool {
+  a.setup == b.setup
+    and a.start_stamp == b.start_stamp
+    and a.stop_stamp == b.stop_stamp
+    and (a.phase is :void) == (b.phase is :void)
+    and every lane: Lane { a.ruling(lane) == b.ruling(lane) }
+}
+
+// No reading from another lane or another run can change a lane's time, basis or flag. Nor can the
+// order in which its own were stored.
+pub proof fn lane_depends_only_on_its_readings(
+  number: RunNumber,
+  lane: Lane,
+  run_a: Run,
+  a: Readings,
+  run_b: Run,
+  b: Readings,
+) {
+  require are_timed_alike(run_a, run_b), agree_on_lane(a, b, number, lane)
+  claim settle_lane(number, run_a, lane, a) == settle_lane(number, run_b, lane, b)
+
+  prove every source: Source {
+    device_time(number, run_a, lane, source, a) == device_time(number, run_b, lane, source, b)
+  }
+}
+
+// The same goes for a whole result, with its places.
+pub proof fn result_depends_only_on_its_readings(
+  number: RunNumber,
+  run_a: Run,
+  a: Readings,
+  run_b: Run,
+  b: Readings,
+) {
+  require are_timed_alike(run_a, run_b), every lane: Lane { agree_on_lane(a, b, number, lane) }
+  claim entries(number, run_a, a) == entries(number, run_b, b)
+
+  prove every lane in run_a.setup.lanes {
+    settle_lane(number, run_a, lane, a) == settle_lane(number, run_b, lane, b)
+  } by {
+    lane_depends_only_on_its_readings(number, lane, run_a, a, run_b, b)
+  }
+}
