@@ -22,6 +22,18 @@ pub type Run {
   pub readonly version: Size = 0,
   last_rules: Map<Lane, AcceptedRule> = Map(),
 }
+  // A run has the stamps that its phase needs, and no others. A void one keeps any that it had.
+  claim match @phase {
+    :armed => @start_stamp is none and @stop_stamp is none
+    :running => @start_stamp is not none and @stop_stamp is none
+    :stopped | :final => @stop_stamp is not none
+    :void => true
+  }
+
+  // R5
+  claim if @stop_stamp is some(stop) {
+    @start_stamp is some(start) and 1 <= stop - start <= 7_200_000
+  }
 
 pub Run is store.Row, Equal
 
