@@ -79,10 +79,33 @@ pub fn Meet.arm(edit self, number: RunNumber, setup: Setup) fails Refusal {
   @runs.insert(number, Run(setup))
 }
 
+// R4
 pub fn Meet.start(edit self, number: RunNumber, stamp: Stamp) fails Refusal {
+  claim if fails { identical(self, old self) }
+  claim match (old @runs).row(number) {
+    none => fails :no_run
+    some(was) if was.start_stamp == stamp => succeeds and identical(self, old self)
+    some(was) if was.phase is not :armed => fails :state
+    some(_) if not (old self).all_stopped_before(stamp) => fails :clock
+    some(was) => succeeds
+      and @only_edited_run(old self, number) is some(now)
+      and now.phase is :running
+      and now.start_stamp == stamp
+      and now.version == was.version + 1
+      and now.has_rules_of(was)
+  }
+
   last_to_stop = @runs.all_by(it => it.stop).reversed().limit(1).values()
   latest_stop = last_to_stop.first()?.stop_stamp
   @edit_run(number, run => run.start(stamp, latest_stop))
+}
+
+spec fn Meet.all_stopped_before(self, stamp: Stamp) -> Bool {
+  every number: RunNumber {
+    if @runs.row(number) is some(run) and run.phase is :stopped | :final {
+      run.stop_stamp is some(stop) and stop < stamp
+    }
+  }
 }
 
 // R6. Returns how many of the readings were new.
@@ -126,22 +149,90 @@ pub fn Meet.hit(edit self, number: RunNumber, given: [Reading]) -> Size fails Re
   fresh.size
 }
 
+// R5
 pub fn Meet.stop(edit self, number: RunNumber, stamp: Stamp) fails Refusal {
+  claim if fails { identical(self, old self) }
+  claim match (old @runs).row(number) {
+    none => fails :no_run
+    some(was) if was.stop_stamp == stamp => succeeds and identical(self, old self)
+    some(was) if was.phase is not :running => fails :state
+    some(was) if was.start_stamp is some(start) and not (1 <= stamp - start <= 7_200_000) =>
+      fails :clock
+    some(was) => succeeds
+      and @only_edited_run(old self, number) is some(now)
+      and now.phase is :stopped
+      and now.start_stamp == was.start_stamp
+      and now.stop_stamp == stamp
+      and now.version == was.version + 1
+      and now.has_rules_of(was)
+  }
+
   @edit_run(number, run => run.stop(stamp))
 }
 
+// R10
 pub fn Meet.rule(edit self, number: RunNumber, version: Version, lane: Lane, ruling: Ruling)
     fails Refusal {
+  claim if fails { identical(self, old self) }
+  claim match (old @runs).row(number) {
+    none => fails :no_run
+    some(was) if was.last_rule(lane) == (version, ruling) => succeeds and identical(self, old self)
+    some(was) if was.phase is not :stopped => fails :state
+    some(was) if not was.setup.lanes.has(lane) => fails :lane
+    some(was) if version != was.version => fails :stale
+    some(was) => succeeds
+      and @only_edited_run(old self, number) is some(now)
+      and now.phase is :stopped
+      and now.has_stamps_of(was)
+      and now.version == was.version + 1
+      and now.last_rule(lane) == (version, ruling)
+      and every other: Lane {
+        other == lane or now.last_rule(other) == was.last_rule(other)
+      }
+  }
+
   @edit_run(number, run => run.rule(version, lane, ruling))
 }
 
+// R13
 pub fn Meet.finalize(edit self, number: RunNumber, version: Version) fails Refusal {
+  claim if fails { identical(self, old self) }
+  claim match (old @runs).row(number) {
+    none => fails :no_run
+    some(was) if was.phase is :final and version == was.version =>
+      succeeds and identical(self, old self)
+    some(was) if was.phase is not :stopped => fails :state
+    some(was) if version != was.version => fails :stale
+    some(was) if results.entries(number, was, old @readings).any(entry => entry.flag is :check) =>
+      fails :review
+    some(was) => succeeds
+      and @only_edited_run(old self, number) is some(now)
+      and now.phase is :final
+      and now.has_stamps_of(was)
+      and now.version == version
+      and now.has_rules_of(was)
+  }
+
   entries = results.entries(number, @run(number), @readings)
   needs_review = entries.any(entry => entry.flag is :check)
   @edit_run(number, run => run.finalize(version, needs_review))
 }
 
+// R14
 pub fn Meet.void(edit self, number: RunNumber) fails Refusal {
+  claim if fails { identical(self, old self) }
+  claim match (old @runs).row(number) {
+    none => fails :no_run
+    some(was) if was.phase is :void => succeeds and identical(self, old self)
+    some(was) if was.phase is :final => fails :state
+    some(was) => succeeds
+      and @only_edited_run(old self, number) is some(now)
+      and now.phase is :void
+      and now.has_stamps_of(was)
+      and now.version == was.version
+      and now.has_rules_of(was)
+  }
+
   @edit_run(number, run => run.void())
 }
 
@@ -152,4 +243,15 @@ fn Meet.edit_run(edit self, number: RunNumber, make_edit: fn(edit Run) fails Ref
   var after = copy before
   make_edit(edit after)
   if after != before { @runs.put(number, after) }
+}
+
+// Returns the named run, provided that its setup, every other run and all of the readings are just
+// as they were in `before`.
+spec fn Meet.only_edited_run(self, before: Meet, number: RunNumber) -> Run? {
+  was = try before.runs.row(number)
+  now = try @runs.row(number)
+  is_rest_alone = now.setup == was.setup
+    and @runs.differs_only_at(before.runs, number)
+    and identical(@readings, before.readings)
+  if is_rest_alone { now } else { none }
 }

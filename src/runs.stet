@@ -39,6 +39,18 @@ pub Run is store.Row, Equal
 
 pub fn Run.new(setup: Setup) -> Run { Run { setup } }
 
+pub fn Run.has_stamps_of(self, other: Run) -> Bool {
+  @start_stamp == other.start_stamp and @stop_stamp == other.stop_stamp
+}
+
+pub fn Run.has_rules_of(self, other: Run) -> Bool { @last_rules == other.last_rules }
+
+// The version and value of the lane's last accepted RULE.
+pub spec fn Run.last_rule(self, lane: Lane) -> (Version, Ruling)? {
+  rule = try @last_rules.get(lane)
+  (rule.version, rule.ruling)
+}
+
 // R4. `latest_stop` is the last stop stamp of any run that's stopped or final.
 pub fn Run.start(edit self, stamp: Stamp, latest_stop: Stamp?) fails Refusal {
   if @start_stamp == stamp { return }
@@ -76,7 +88,11 @@ pub fn Run.rule(edit self, version: Version, lane: Lane, ruling: Ruling) fails R
   @version += 1
 }
 
-pub fn Run.ruling(self, lane: Lane) -> Ruling { @last_rules.get(lane)?.ruling else :auto }
+pub fn Run.ruling(self, lane: Lane) -> Ruling {
+  claim result == if @last_rule(lane) is some((_, value)) { value } else { :auto }
+
+  @last_rules.get(lane)?.ruling else :auto
+}
 
 // R13. `needs_review` says whether any lane is flagged CHECK.
 pub fn Run.finalize(edit self, version: Version, needs_review: Bool) fails Refusal {
