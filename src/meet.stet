@@ -1,4 +1,6 @@
 // The meet's stored state, and the requests that change it.
+part meet_rules
+
 import server/saved_state
 import server/store
 import ./fields { Event, Heat, Lane, Reading, Ruling, RunNumber, Setup, Stamp, Version }
@@ -27,27 +29,6 @@ pub type Meet {
 }
 
 pub Meet is store.Tables
-
-pub Meet is saved_state.Stored {
-  // This runs after every change, and nothing is saved if a rule is broken. A result depends only
-  // on its run's row and readings, so together they keep an official one as it is (P7).
-  fn rules(before: Meet, after: Meet, edit tx: saved_state.Tx) {
-    final_runs_stand = after.runs.all_old_rows(before.runs, run => run.phase is not :final)
-    kept_final_runs = tx.keeps_rule("a final run never changes", final_runs_stand)
-    proved require kept_final_runs
-
-    // This is what lets FINAL tell that a reading came in after the referee looked (R13).
-    readings_move_version = after.readings.all_changed_runs(before.readings, number => {
-      before.runs.get(number) is some(was)
-        and after.runs.get(number) is some(now)
-        and now.version > was.version
-    })
-
-    kept_versions =
-      tx.keeps_rule("a run's readings change only with its version", readings_move_version)
-    proved require kept_versions
-  }
-}
 
 pub const database = saved_state.Database<Meet>.new()
 

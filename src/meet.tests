@@ -167,8 +167,9 @@ test "the referee signs only the result that they read, and then it stands" {
     """)
 }
 
-// Returns whether the store's rules allow this edit, when run 1 is final and run 2 is armed.
-fn is_allowed(make_edit: fn(edit Meet) fails Refusal) -> Bool {
+// Returns the first of the store's rules that this edit breaks, or "none". Run 1 is final, run 2 is
+// void, run 3 is stopped with a lane to check, and run 4 is armed.
+fn broken_rule(make_edit: fn(edit Meet) fails Refusal) -> Text {
   var before = Meet()
   play(edit before, """
     ARM 1 7 1 1 50 => OK
@@ -177,22 +178,68 @@ fn is_allowed(make_edit: fn(edit Meet) fails Refusal) -> Bool {
     STOP 1 200 => OK
     FINAL 1 3 => OK
     ARM 2 7 2 1 50 => OK
+    VOID 2 => OK
+    ARM 3 7 3 1,2 50 => OK
+    START 3 300 => OK
+    STOP 3 400 => OK
+    RULE 3 2 1 DQ => OK
+    ARM 4 7 4 1 50 => OK
     """)
 
   var after = copy before, tx = saved_state.fake_tx("", Moment.epoch())
   make_edit(edit after)
   saved_state.run_rules(before, after, edit tx)
-  tx.broken_rule is none
+  if tx.broken_rule is some(rule) { "{rule.text()}" } else { "none" }
 }
 
 test "the store refuses to change a final run" {
-  expect is_allowed(state => state.edit_run(2, run => run.count_new_readings(1)))
-  expect not is_allowed(state => state.edit_run(1, run => run.count_new_readings(1)))
-  expect not is_allowed(state => state.runs.remove(1))
+  rule = "a final run never changes"
+  expect broken_rule(state => state.edit_run(4, run => run.count_new_readings(1))) == "none"
+  expect broken_rule(state => state.edit_run(1, run => run.count_new_readings(1))) == rule
+  expect broken_rule(state => state.runs.remove(1)) == rule
 }
 
 test "the store refuses a reading that leaves the version alone" {
   reading = Reading { lane: 1, source: :pad, stamp: 180 }
-  expect is_allowed(state => { _ = state.hit(2, [reading]) })
-  expect not is_allowed(state => state.readings.add(each(1, 2), [reading]))
+  expect broken_rule(state => { _ = state.hit(4, [reading]) }) == "none"
+  expect broken_rule(state => state.readings.add(each(1, 4, 5), [reading]))
+    == "a run's readings change only with its version"
+}
+
+// Puts a run that was swum and ruled on in this way in the place of run 3.
+fn Meet.swim_again(edit self, start: Stamp, stop: Stamp, ruling: Ruling?) fails Refusal {
+  var run = Run(@run(3).setup)
+  run.start(start, none)
+  run.stop(stop)
+  if ruling is some(value) { run.rule(2, 1, value) }
+  @runs.put(3, run)
+}
+
+test "the store refuses to take a run back, or to let it skip a phase" {
+  rule = "a run only goes forward"
+  expect broken_rule(state => state.runs.remove(each(2, 3, 4))) == rule
+  expect broken_rule(state => state.runs.put(2, Run(state.run(2).setup))) == rule
+  expect broken_rule(state => state.runs.put(4, Run(state.run(2).setup))) == rule
+  expect broken_rule(state => state.runs.put(5, state.run(2))) == rule
+  expect broken_rule(state => state.swim_again(301, 400, :disqualified)) == rule
+  expect broken_rule(state => state.swim_again(300, 401, :disqualified)) == rule
+  expect broken_rule(state => {
+    state.start(4, 500)
+    state.stop(4, 600)
+  }) == rule
+}
+
+test "the store refuses a new ruling under an old version" {
+  expect broken_rule(state => state.swim_again(300, 400, :disqualified)) == "none"
+  expect broken_rule(state => state.swim_again(300, 400, each(some(Ruling.did_not_start), none)))
+    == "a run's stamps and rulings change only with its version"
+}
+
+test "the store refuses to sign a result with a lane to check, or one that nobody has read" {
+  rule = "a run becomes final only once it's ready to sign"
+  expect broken_rule(state => state.edit_run(3, run => run.finalize(3, false))) == rule
+  expect broken_rule(state => {
+    state.rule(3, 3, 2, :disqualified)
+    state.finalize(3, 4)
+  }) == rule
 }

@@ -1,0 +1,74 @@
+// What every change to the meet has to keep to, whichever request makes it.
+part of meet
+
+pub Meet is saved_state.Stored {
+  // This runs after every change, and nothing is saved if a rule is broken. A result depends only
+  // on its run's row and readings, so together they keep an official one as it is (P7).
+  fn rules(before: Meet, after: Meet, edit tx: saved_state.Tx) {
+    final_runs_stand = after.runs.all_old_rows(before.runs, run => run.phase is not :final)
+    kept_final_runs = tx.keeps_rule("a final run never changes", final_runs_stand)
+    proved require kept_final_runs
+
+    // This is what lets FINAL tell that a reading came in after the referee looked (R13).
+    readings_move_version = after.readings.all_changed_runs(before.readings, number => {
+      before.runs.get(number) is some(was)
+        and after.runs.get(number) is some(now)
+        and now.version > was.version
+    })
+
+    kept_versions =
+      tx.keeps_rule("a run's readings change only with its version", readings_move_version)
+    proved require kept_versions
+
+    runs_go_forward = after.runs.all_changes(before.runs, (_, was, now) => goes_forward(was, now))
+    kept_steps = tx.keeps_rule("a run only goes forward", runs_go_forward)
+    proved require kept_steps
+
+    edits_move_version =
+      after.runs.all_changes(before.runs, (_, was, now) => moves_version(was, now))
+    kept_edits =
+      tx.keeps_rule("a run's stamps and rulings change only with its version", edits_move_version)
+    proved require kept_edits
+
+    finals_were_ready = after.runs.all_changes(before.runs, (number, _, now) => {
+      run = now else return true
+      run.phase is not :final or before.is_ready_to_sign(number, run.version)
+    })
+
+    kept_review =
+      tx.keeps_rule("a run becomes final only once it's ready to sign", finals_were_ready)
+    proved require kept_review
+  }
+}
+
+// A run begins armed, skips no phase unless it's voided, and is never removed. Its setup stays, and
+// so does each stamp once it has one.
+fn goes_forward(old_run: Run?, new_run: Run?) -> Bool {
+  now = new_run else return false
+  was = old_run else return now.phase is :armed and now.version == 0
+  is_phase_in_order = match (was.phase, now.phase) {
+    (:armed, :running) | (:running, :stopped) | (:stopped, :final) | (_, :void) => true
+    else => now.phase == was.phase
+  }
+
+  is_phase_in_order
+    and now.setup == was.setup
+    and (was.start_stamp is none or now.start_stamp == was.start_stamp)
+    and (was.stop_stamp is none or now.stop_stamp == was.stop_stamp)
+}
+
+// R12. The version never falls, and it rises if a stamp or a ruling changes.
+fn moves_version(old_run: Run?, new_run: Run?) -> Bool {
+  was = old_run else return true
+  now = new_run else return true
+  now.version > was.version
+    or (now.version == was.version and now.has_stamps_of(was) and now.has_rules_of(was))
+}
+
+// R13
+fn Meet.is_ready_to_sign(self, number: RunNumber, version: Size) -> Bool {
+  run = @runs.get(number) else return false
+  run.phase is :stopped
+    and run.version == version
+    and results.entries(number, run, @readings).all(entry => entry.flag is :ok)
+}
