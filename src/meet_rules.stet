@@ -38,6 +38,12 @@ pub Meet is saved_state.Stored {
     kept_review =
       tx.keeps_rule("a run becomes final only once it's ready to sign", finals_were_ready)
     proved require kept_review
+
+    // The rest is proved for every change, and doesn't run.
+    if not tx.skips_proof {
+      proof same_inputs_give_same_results(before, after)
+      proved require after.keeps_results_of(before)
+    }
   }
 }
 
@@ -71,4 +77,52 @@ fn Meet.is_ready_to_sign(self, number: RunNumber, version: Size) -> Bool {
   run.phase is :stopped
     and run.version == version
     and results.entries(number, run, @readings).all(entry => entry.flag is :ok)
+}
+
+// ## What the referee relies on
+
+// Whether each result that could be read in `before` still stands, unless its version has risen or
+// its run was voided. A final one stands whatever happens (P7).
+spec fn Meet.keeps_results_of(self, before: Meet) -> Bool {
+  every number: RunNumber {
+    if before.runs.row(number) is some(was) {
+      @runs.row(number) is some(now)
+        and now.setup == was.setup
+        and now.version >= was.version
+        and (if was.phase is :final | :void {
+          now.phase == was.phase and now.version == was.version
+        })
+        and if now.version == was.version and now.phase is not :void {
+          results.entries(number, now, @readings) == results.entries(number, was, before.readings)
+        }
+    }
+  }
+}
+
+// What holds across one change holds across any number of them.
+pub proof fn results_are_kept_across_changes(first: Meet, second: Meet, third: Meet) {
+  require second.keeps_results_of(first), third.keeps_results_of(second)
+  claim third.keeps_results_of(first)
+}
+
+proof fn same_inputs_give_same_results(before: Meet, after: Meet) {
+  claim every number: RunNumber {
+    if before.runs.row(number) is some(was)
+        and after.runs.row(number) is some(now)
+        and results.are_timed_alike(now, was)
+        and every lane: Lane {
+          results.agree_on_lane(after.readings, before.readings, number, lane)
+        } {
+      results.entries(number, now, after.readings) == results.entries(number, was, before.readings)
+    }
+  } by {
+    if before.runs.row(number) is some(was)
+        and after.runs.row(number) is some(now)
+        and results.are_timed_alike(now, was)
+        and every lane: Lane {
+          results.agree_on_lane(after.readings, before.readings, number, lane)
+        } {
+      results.result_depends_only_on_its_readings(number, now, after.readings, was, before.readings)
+    }
+  }
 }
