@@ -38,16 +38,48 @@ pub fn Meet.run(self, number: RunNumber) -> Run fails Refusal {
   @runs.get(number) else fail :no_run
 }
 
-pub fn Meet.next_number(self) -> Int { @runs.size() + 1 }
+pub fn Meet.next_number(self) -> Int {
+  // It's one more than the highest so far, so no number is used twice (R3).
+  claim if @is_valid() {
+    1 <= result <= 5_001
+      and every number: RunNumber { (@runs.row(number) is none) == (number >= result) }
+  }
 
-// Only the latest run can be active, since no run is armed while another is.
+  @runs.size() + 1
+}
+
 pub fn Meet.active_run(self) -> RunNumber? {
+  // R2. This looks only at the latest run, but no other is active.
+  claim if @is_valid() {
+    every number: RunNumber { @is_active(number) == (result == number) }
+  }
+
   latest = try RunNumber.of(@runs.size())
   if (try @runs.get(latest)).phase.is_active { latest } else { none }
 }
 
 // R3
 pub fn Meet.arm(edit self, number: RunNumber, setup: Setup) fails Refusal {
+  claim if fails { identical(self, old self) }
+  claim if (old self).is_valid() {
+    match (old @runs).row(number) {
+      some(was) if was.setup == setup => succeeds and identical(self, old self)
+      some(_) => fails :conflict
+      none if number != (old self).next_number() => fails :sequence
+      none if any other: RunNumber { (old self).is_active(other) } => fails :busy
+      none if any other: RunNumber { (old self).holds_heat(other, setup) } => fails :duplicate
+      none if number > 5_000 => fails :full
+      none => succeeds
+        and @runs.differs_only_at(old @runs, number)
+        and identical(@readings, old @readings)
+        and @runs.row(number) is some(now)
+        and now.setup == setup
+        and now.phase is :armed
+        and now.version == 0
+        and every lane: Lane { now.last_rule(lane) is none }
+    }
+  }
+
   if @runs.get(number) is some(run) {
     if run.setup == setup { return }
     fail :conflict
@@ -55,9 +87,18 @@ pub fn Meet.arm(edit self, number: RunNumber, setup: Setup) fails Refusal {
 
   if number != @next_number() { fail :sequence }
   if @active_run() is not none { fail :busy }
-  if @runs.count_by(it => it.heat, (setup.event, setup.heat)) > 0 { fail :duplicate }
+  if @is_heat_taken(setup) { fail :duplicate }
   if @runs.size() >= max_runs { fail :full }
   @runs.insert(number, Run(setup))
+}
+
+fn Meet.is_heat_taken(self, setup: Setup) -> Bool {
+  claim result == any number: RunNumber { @holds_heat(number, setup) }
+
+  spec holders = @runs.rows_with(it => it.heat, (setup.event, setup.heat))
+  prove every number: RunNumber { holders.has(number) == @holds_heat(number, setup) }
+  prove if holders.size() > 0 { holders.has(holders.keys()[0]) }
+  @runs.count_by(it => it.heat, (setup.event, setup.heat)) > 0
 }
 
 // R4

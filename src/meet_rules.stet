@@ -43,6 +43,7 @@ pub Meet is saved_state.Stored {
     if not tx.skips_proof {
       proof same_inputs_give_same_results(before, after)
       proved require after.keeps_results_of(before)
+      proved require if before.is_valid() { after.is_valid() }
     }
   }
 }
@@ -77,6 +78,47 @@ fn Meet.is_ready_to_sign(self, number: RunNumber, version: Size) -> Bool {
   run.phase is :stopped
     and run.version == version
     and results.entries(number, run, @readings).all(entry => entry.flag is :ok)
+}
+
+// ## What's true of every meet
+
+// A new meet is valid, and `rules` has every change keep it so.
+pub spec fn Meet.is_valid(self) -> Bool {
+  @runs_are_numbered_in_order() and @only_latest_run_is_active() and @heats_are_swum_once()
+}
+
+pub proof fn new_meet_is_valid() { claim Meet().is_valid() }
+
+// R3, and the limit on runs.
+spec fn Meet.runs_are_numbered_in_order(self) -> Bool {
+  @runs.size() <= 5_000
+    and every number: RunNumber { (@runs.row(number) is not none) == (number <= @runs.size()) }
+}
+
+// R2
+spec fn Meet.only_latest_run_is_active(self) -> Bool {
+  every number: RunNumber {
+    if @is_active(number) { number == @runs.size() }
+  }
+}
+
+pub spec fn Meet.is_active(self, number: RunNumber) -> Bool {
+  @runs.row(number) is some(run) and run.phase is :armed | :running
+}
+
+// R3. A heat has only one run that isn't void.
+spec fn Meet.heats_are_swum_once(self) -> Bool {
+  every a: RunNumber, b: RunNumber {
+    if @runs.row(a) is some(run) and run.phase is not :void and @holds_heat(b, run.setup) { a == b }
+  }
+}
+
+// Whether the run is for the event and heat in `setup`, and isn't void.
+spec fn Meet.holds_heat(self, number: RunNumber, setup: Setup) -> Bool {
+  @runs.row(number) is some(run)
+    and run.phase is not :void
+    and run.setup.event == setup.event
+    and run.setup.heat == setup.heat
 }
 
 // ## What the referee relies on
