@@ -141,12 +141,16 @@ pub fn Meet.hit(edit self, number: RunNumber, given: [Reading]) -> Size fails Re
   claim @runs.differs_only_at(old @runs, number)
   claim @readings.differs_only_in(old @readings, number)
 
-  // The version rises by the number in the reply, and a repeat changes nothing (R12 and R16).
+  // The version rises by the number in the reply, and the rest of the run stays as it was. A repeat
+  // changes nothing (R12 and R16).
   claim if succeeds {
     (old @runs).row(number) is some(was)
       and @runs.row(number) is some(now)
       and now.version == was.version + result
       and now.phase == was.phase
+      and now.setup == was.setup
+      and now.has_stamps_of(was)
+      and now.has_rules_of(was)
   }
 
   claim if succeeds and result == 0 { identical(self, old self) }
@@ -156,6 +160,17 @@ pub fn Meet.hit(edit self, number: RunNumber, given: [Reading]) -> Size fails Re
       and named.phase is not :final | :void
       and given.all(reading => named.setup.lanes.has(reading.lane)) {
     succeeds or fails :full
+  }
+
+  // The checks come in R6's order, and the answer is the number of new readings.
+  spec new_ones = (old @readings).new_ones(number, given)
+  claim match (old @runs).row(number) {
+    none => fails :no_run
+    some(_) if new_ones.is_empty() => succeeds and result == 0
+    some(was) if was.phase is :final | :void => fails :state
+    some(was) if new_ones.any(reading => not was.setup.lanes.has(reading.lane)) => fails :lane
+    some(_) if (old @readings).would_overflow(number, new_ones) => fails :full
+    some(_) => succeeds and result == new_ones.size
   }
 
   var run = @run(number)

@@ -24,21 +24,52 @@ pub fn Readings.has(self, run: RunNumber, reading: Reading) -> Bool {
   @stamps(run, reading.lane, reading.source).has(reading.stamp)
 }
 
+// R6. A reading is new unless it's in the run already, or earlier in the request.
+pub spec fn Readings.new_ones(self, run: RunNumber, given: [Reading]) -> [Reading] {
+  claim result.size <= given.size
+  claim every reading: Reading {
+    result.has(reading) == (given.has(reading) and not @has(run, reading))
+  }
+
+  last = given.last() else return []
+  earlier = given[..given.size - 1]
+  @new_ones(run, earlier) + if @has(run, last) or earlier.has(last) { [] } else { [last] }
+}
+
 // Returns the readings that the run doesn't hold yet, each once.
 pub fn Readings.new_among(self, run: RunNumber, given: [Reading]) -> List<Reading> {
   claim every reading: Reading {
     result.has(reading) == (given.has(reading) and not @has(run, reading))
   }
 
+  claim result == @new_ones(run, given)
+
   var fresh = List<Reading>()
-  for reading in given {
+  for at, reading in given {
+    invariant fresh == @new_ones(run, given[..at])
+
     if not @has(run, reading) { fresh.push_unique(reading) }
   }
 
   fresh
 }
 
+// The two limits on readings, in the spec's numbers.
+pub spec fn Readings.would_overflow(self, run: RunNumber, fresh: [Reading]) -> Bool {
+  @total + fresh.size > 1_000_000 or any reading in fresh {
+    @stamps(run, reading.lane, reading.source).size
+        + count_from(reading.lane, reading.source, fresh)
+      > 200
+  }
+}
+
+spec fn count_from(lane: Lane, source: Source, given: [Reading]) -> Int {
+  given.count(reading => reading.lane == lane and reading.source == source)
+}
+
 pub fn Readings.has_room(self, run: RunNumber, fresh: [Reading]) -> Bool {
+  claim result == not @would_overflow(run, fresh)
+
   fresh.size <= max_per_meet - @total and fresh.all(reading => {
     added = fresh.count(each => each.lane == reading.lane and each.source == reading.source)
     @stamps(run, reading.lane, reading.source).size + added <= max_per_device
