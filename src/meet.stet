@@ -173,6 +173,9 @@ pub fn Meet.hit(edit self, number: RunNumber, given: [Reading]) -> Size fails Re
     some(_) => succeeds and result == new_ones.size
   }
 
+  // The total stays right, and both limits on readings are kept.
+  claim if (old @readings).is_valid() { @readings.is_valid() }
+
   var run = @run(number)
   fresh = @readings.new_among(number, given)
   if fresh.is_empty() { return 0 }

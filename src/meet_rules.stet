@@ -84,7 +84,11 @@ fn Meet.is_ready_to_sign(self, number: RunNumber, version: Size) -> Bool {
 
 // A new meet is valid, and `rules` has every change keep it so.
 pub spec fn Meet.is_valid(self) -> Bool {
-  @runs_are_numbered_in_order() and @only_latest_run_is_active() and @heats_are_swum_once()
+  @runs_are_numbered_in_order()
+    and @only_latest_run_is_active()
+    and @heats_are_swum_once()
+    and @readings.is_valid()
+    and @readings_have_their_lanes()
 }
 
 pub proof fn new_meet_is_valid() { claim Meet().is_valid() }
@@ -119,6 +123,15 @@ spec fn Meet.holds_heat(self, number: RunNumber, setup: Setup) -> Bool {
     and run.phase is not :void
     and run.setup.event == setup.event
     and run.setup.heat == setup.heat
+}
+
+// R6. So a run that's armed later begins with no readings.
+spec fn Meet.readings_have_their_lanes(self) -> Bool {
+  every number: RunNumber, reading: Reading {
+    if @readings.has(number, reading) {
+      @runs.row(number) is some(run) and run.setup.lanes.has(reading.lane)
+    }
+  }
 }
 
 // ## What the referee relies on

@@ -16,6 +16,15 @@ pub Readings is store.Tables
 
 pub fn Readings.new() -> Readings { Readings {} }
 
+// The total is the number of readings that are held, and both limits are kept.
+pub spec fn Readings.is_valid(self) -> Bool {
+  @total == @held()
+    and @total <= 1_000_000
+    and every run: RunNumber, lane: Lane, source: Source { @stamps(run, lane, source).size <= 200 }
+}
+
+spec fn Readings.held(self) -> Int { @rows.sum(stamps => stamps.size) }
+
 pub fn Readings.stamps(self, run: RunNumber, lane: Lane, source: Source) -> Set<Stamp> {
   @rows.get((run, lane, source.letter)) else Set()
 }
@@ -27,6 +36,7 @@ pub fn Readings.has(self, run: RunNumber, reading: Reading) -> Bool {
 // R6. A reading is new unless it's in the run already, or earlier in the request.
 pub spec fn Readings.new_ones(self, run: RunNumber, given: [Reading]) -> [Reading] {
   claim result.size <= given.size
+  claim @are_all_new(run, result)
   claim every reading: Reading {
     result.has(reading) == (given.has(reading) and not @has(run, reading))
   }
@@ -34,6 +44,10 @@ pub spec fn Readings.new_ones(self, run: RunNumber, given: [Reading]) -> [Readin
   last = given.last() else return []
   earlier = given[..given.size - 1]
   @new_ones(run, earlier) + if @has(run, last) or earlier.has(last) { [] } else { [last] }
+}
+
+spec fn Readings.are_all_new(self, run: RunNumber, fresh: [Reading]) -> Bool {
+  every i, reading in fresh { not @has(run, reading) and not fresh[..i].has(reading) }
 }
 
 // Returns the readings that the run doesn't hold yet, each once.
@@ -80,10 +94,20 @@ pub fn Readings.has_room(self, run: RunNumber, fresh: [Reading]) -> Bool {
 pub fn Readings.add(edit self, run: RunNumber, fresh: [Reading]) {
   claim @is_extension_of(old self, run, fresh)
   claim @differs_only_in(old self, run)
+  claim if (old self).is_valid()
+      and (old self).are_all_new(run, fresh)
+      and not (old self).would_overflow(run, fresh) {
+    @is_valid()
+  }
 
   for at, reading in fresh {
     invariant @is_extension_of(old self, run, fresh[..at])
     invariant @differs_only_in(old self, run)
+    invariant if (old self).are_all_new(run, fresh) { @held() == (old self).held() + at }
+    invariant every lane: Lane, source: Source {
+      @stamps(run, lane, source).size
+        <= (old self).stamps(run, lane, source).size + count_from(lane, source, fresh[..at])
+    }
 
     var stamps = @stamps(run, reading.lane, reading.source)
     stamps.add(reading.stamp)
