@@ -38,6 +38,15 @@ pub fn Meet.run(self, number: RunNumber) -> Run fails Refusal {
   @runs.get(number) else fail :no_run
 }
 
+pub spec fn Meet.find(self, number: RunNumber) -> Run? { @runs.row(number) }
+
+// Whether every other run, and all of its readings, are just as they were in `before`.
+pub spec fn Meet.differs_only_in(self, before: Meet, number: RunNumber) -> Bool {
+  @readings.differs_only_in(before.readings, number) and every other: RunNumber {
+    other == number or identical(@find(other), before.find(other))
+  }
+}
+
 pub fn Meet.next_number(self) -> Int {
   // It's one more than the highest so far, so no number is used twice (R3).
   claim if @is_valid() {

@@ -72,8 +72,17 @@ fn moves_version(old_run: Run?, new_run: Run?) -> Bool {
     or (now.version == was.version and now.has_stamps_of(was) and now.has_rules_of(was))
 }
 
+// Both of those, for every run.
+pub spec fn Meet.runs_follow(self, before: Meet) -> Bool {
+  every number: RunNumber {
+    was = before.find(number)
+    now = @find(number)
+    (was is none and now is none) or (goes_forward(was, now) and moves_version(was, now))
+  }
+}
+
 // R13
-fn Meet.is_ready_to_sign(self, number: RunNumber, version: Size) -> Bool {
+pub fn Meet.is_ready_to_sign(self, number: RunNumber, version: Size) -> Bool {
   run = @runs.get(number) else return false
   run.phase is :stopped
     and run.version == version

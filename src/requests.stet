@@ -1,11 +1,52 @@
 // Carries out a request on the meet, and words the reply that follows the tag.
-import ./fields { RunNumber }
+import ./fields { Lane, Reading, RunNumber }
 import ./meet { Meet }
 import ./protocol { Command, Query }
 import ./refusal { Refusal }
 import ./results { Entry }
 
 pub fn run_command(edit state: Meet, command: Command) -> Text fails Refusal {
+  // R1. A refusal changes nothing, and no command changes a run that it doesn't name.
+  claim if fails { identical(state, old state) }
+  claim state.differs_only_in(old state, named_run(command))
+
+  // The proofs of the store's rules start from these.
+  claim state.runs_follow(old state)
+  claim if (old state).is_valid() { state.is_valid() }
+
+  // An OK means that the meet now holds what was asked for.
+  claim if succeeds { is_carried_out(state, command) }
+  claim if succeeds {
+    result
+      == if command is :hit(number, given) {
+        "OK " + signed_decimal((old state).readings.new_ones(number, given).size)
+      } else {
+        "OK"
+      }
+  }
+
+  // R13. A run becomes final only by a FINAL that gives its version, when it's ready to sign.
+  claim every number: RunNumber {
+    if state.find(number)?.phase == :final and (old state).find(number)?.phase != :final {
+      command is :final(named, version)
+        and named == number
+        and (old state).is_ready_to_sign(number, version)
+    }
+  }
+
+  // No reading is lost or made up, and only a RULE for a lane changes its ruling.
+  claim every number: RunNumber, reading: Reading {
+    state.readings.has(number, reading)
+      == ((old state).readings.has(number, reading)
+        or (succeeds and command is :hit(named, given) and named == number and given.has(reading)))
+  }
+
+  claim every number: RunNumber, lane: Lane {
+    (command is :rule(named, _, ruled, _) and named == number and ruled == lane)
+      or (state.find(number)?.ruling(lane) else :auto)
+        == ((old state).find(number)?.ruling(lane) else :auto)
+  }
+
   match command {
     :arm(number, setup) => state.arm(number, setup)
     :start(number, stamp) => state.start(number, stamp)
@@ -17,6 +58,25 @@ pub fn run_command(edit state: Meet, command: Command) -> Text fails Refusal {
   }
 
   "OK"
+}
+
+spec fn named_run(command: Command) -> RunNumber {
+  match command {
+    :arm(number, _) | :start(number, _) | :hit(number, _) | :stop(number, _) => number
+    :rule(number, _, _, _) | :final(number, _) | :void(number) => number
+  }
+}
+
+spec fn is_carried_out(state: Meet, command: Command) -> Bool {
+  state.find(named_run(command)) is some(run) and match command {
+    :arm(_, setup) => run.setup == setup
+    :start(_, stamp) => run.start_stamp == stamp
+    :hit(number, given) => every reading in given { state.readings.has(number, reading) }
+    :stop(_, stamp) => run.stop_stamp == stamp
+    :rule(_, _, lane, ruling) => run.ruling(lane) == ruling
+    :final(_, version) => run.phase is :final and run.version == version
+    :void(_) => run.phase is :void
+  }
 }
 
 pub fn run_query(state: Meet, query: Query) -> Text fails Refusal {
