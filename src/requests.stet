@@ -80,6 +80,15 @@ spec fn is_carried_out(state: Meet, command: Command) -> Bool {
 }
 
 pub fn run_query(state: Meet, query: Query) -> Text fails Refusal {
+  claim match query {
+    :status => succeeds
+      and result == "OK " + signed_decimal(state.next_number()) + " " + shown(state.active_run())
+    :result(number) => match state.find(number) {
+      none => fails :no_run
+      some(_) => succeeds and result == "OK " + format_result(state, number)
+    }
+  }
+
   match query {
     :status => "OK {state.next_number()} {number_or_dash(state.active_run())}"
     :result(number) => "OK {format_result(state, number)}"
@@ -87,16 +96,53 @@ pub fn run_query(state: Meet, query: Query) -> Text fails Refusal {
 }
 
 fn format_result(state: Meet, number: RunNumber) -> Text fails Refusal {
+  // The version that the referee reads is that of the run whose entries follow it.
+  claim match state.find(number) {
+    none => fails :no_run
+    some(run) => succeeds
+      and result
+        == [
+          signed_decimal(number),
+          signed_decimal(run.setup.event),
+          signed_decimal(run.setup.heat),
+          run.phase.word,
+          signed_decimal(run.version),
+        ].join(" ")
+          + " "
+          + results.entries(number, run, state.readings).map(entry => format_entry(entry)).join(" ")
+  }
+
   run = state.run(number)
   entries = results.entries(number, run, state.readings).map(entry => format_entry(entry))
   "{number} {run.setup.event} {run.setup.heat} {run.phase.word} {run.version} {entries.join(" ")}"
 }
 
 fn format_entry(entry: Entry) -> Text {
+  claim result
+    == signed_decimal(entry.lane)
+      + ":"
+      + shown_time(entry.hundredths)
+      + ":"
+      + entry.basis.word
+      + ":"
+      + shown(entry.place)
+      + ":"
+      + entry.flag.word
+
   time = if entry.hundredths is some(n) { "{n / 100}.{(n % 100).zero_pad(2)}" } else { "-" }
   "{entry.lane}:{time}:{entry.basis.word}:{number_or_dash(entry.place)}:{entry.flag.word}"
 }
 
 fn number_or_dash(number: Int?) -> Text {
   if number is some(n) { "{n}" } else { "-" }
+}
+
+spec fn shown(number: Int?) -> [u8] {
+  if number is some(n) { signed_decimal(n) } else { "-" }
+}
+
+// Whole seconds, a point, the tenths and the hundredths.
+spec fn shown_time(hundredths: Size?) -> [u8] {
+  n = hundredths else return "-"
+  signed_decimal(n / 100) + "." + signed_decimal(n / 10 % 10) + signed_decimal(n % 10)
 }

@@ -6,7 +6,7 @@ import ./timing { Basis, ButtonTimes, Elapsed, Flag, Outcome }
 
 const buttons: List<Source> = [:button_a, :button_b, :button_c]
 
-pub data Entry { lane: Lane, hundredths: Int?, basis: Basis, place: Int?, flag: Flag }
+pub data Entry { lane: Lane, hundredths: Size?, basis: Basis, place: Int?, flag: Flag }
 
 // R11 and R15. Returns an entry for each of the run's lanes.
 pub fn entries(number: RunNumber, run: Run, stored: Readings) -> List<Entry> {
