@@ -80,6 +80,8 @@ spec fn is_carried_out(state: Meet, command: Command) -> Bool {
 }
 
 pub fn run_query(state: Meet, query: Query) -> Text fails Refusal {
+  // Whatever is stored, a query gets its answer.
+  claim never panics
   claim match query {
     :status => succeeds
       and result == "OK " + signed_decimal(state.next_number()) + " " + shown(state.active_run())
