@@ -15,10 +15,19 @@ import ./requests
 // No datagram is larger, so even one that's far too long is received and refused.
 const max_datagram_size = 65_536
 
+// The server sends nothing unasked.
+claim never uses Udp.send
+claim never uses Udp.reply except [answer]
+
 data Datagram { sender: net.Peer, bytes: List<u8> }
 
 // Returns the reply that follows the tag, once any change is safely on disk.
 fn carry_out(datagram: [u8]) -> Text {
+  // R1. The reply to a command is the one that the store returned, so the change has been saved.
+  claim if succeeds and protocol.parse(datagram) returns :command(_) {
+    last saved_state.Database<meet.Meet>.change<Text> returned reply and result == reply
+  }
+
   match protocol.parse(datagram) {
     :query(query) => requests.run_query(database.state(), query)
     :command(command) => {
@@ -28,6 +37,15 @@ fn carry_out(datagram: [u8]) -> Text {
 }
 
 fn answer(socket: net.Socket, datagram: Datagram) {
+  // There's one reply at most. It goes to the sender, once the request is done or refused.
+  claim Udp.reply.calls.size <= 1
+  claim before Udp.reply(_, peer, _) {
+    peer == datagram.sender and (carry_out returned _ or carry_out failed Refusal)
+  }
+
+  // Only a failure of the store leaves a request unanswered.
+  claim Udp.reply called or carry_out failed error.Error
+
   reply = carry_out(datagram.bytes) catch e {
     match e {
       Refusal(refusal) => "ERR {refusal.word}"
