@@ -1,3 +1,5 @@
+import ./wire_model { expected_verdict, spell }
+
 // Returns the tag, and then the word that the datagram is refused with or else "OK".
 fn verdict(datagram: [u8]) -> Text {
   _ = parse(datagram) catch refusal { return "{reply_tag(datagram)} {refusal.word}" }
@@ -82,4 +84,52 @@ test "a RULE has a version, a lane and a value" {
   expect verdict("a RULE 1 0 0") == "a MISSING"
   values = each("1000000000 0 DQ", "0 10 DQ", "0 0 dq", "0 0 0", "0 0 7200001", "0 0 DQ DQ")
   expect verdict("a RULE 1 {values}") == "a MALFORMED"
+}
+
+test "a request is read back as it was written" (request: Request) {
+  datagram = "a {spell(request)}"
+  expect verdict(datagram) == expected_verdict(datagram)
+  if expected_verdict(datagram) == "a OK" { expect parse(datagram) == request }
+}
+
+// The verdict has to be the model's, and an accepted request has to say just what was sent.
+fn check_against_model(datagram: [u8]) {
+  shown = datagram.percent_encode()
+  expect "{shown}: {verdict(datagram)}" == "{shown}: {expected_verdict(datagram)}"
+  request = parse(datagram) catch _ { return }
+  expect "{reply_tag(datagram)} {spell(request)}" == datagram.utf8_lossy().trim_suffix("\n")
+}
+
+// Every verb, with each field at both ends of its range.
+const samples: List<Text> = [
+  "a ARM 1 1 1 0 1",
+  "a ARM 999999 999 999 1,5,9 7200000\n",
+  "a START 1 0",
+  "a STOP 999999 999999999999999",
+  "a HIT 1 0:P:0 9:A:999999999999999 1:B:2 3:C:4\n",
+  "a RULE 1 0 0 1",
+  "a RULE 999999 999999999 9 7200000",
+  "a RULE 1 2 3 DQ",
+  "a RULE 1 2 3 DNS",
+  "a RULE 1 2 3 DNF",
+  "a RULE 1 2 3 AUTO",
+  "a FINAL 1 0",
+  "a FINAL 999999 999999999",
+  "a VOID 1",
+  "a RESULT 999999",
+  "0123456789abcdeZ STATUS\n",
+]
+
+test "a request that's cut short, or has one byte dropped, added or changed, is judged by the spec" {
+  sample = samples[each(0..samples.size)].bytes
+  for at in 0..=sample.size {
+    (head, tail) = (sample[..at], sample[at..])
+    rest = tail.last_items(max(tail.size - 1, 0))
+    check_against_model(head)
+    check_against_model(concat([head, rest]))
+    for byte in 0..=255 {
+      check_against_model(concat([head, [u8(byte)], tail]))
+      check_against_model(concat([head, [u8(byte)], rest]))
+    }
+  }
 }
