@@ -81,6 +81,20 @@ test "a shutdown waits for a change that has begun" {
   })
 }
 
+test "requests that pile up behind a slow disk are answered in the order that they came" {
+  scenarios.run(main, () => {
+    set_disk_fault(:slow(5s))
+    udp_connect_to("console", 8090)
+    for request in ["a ARM 1 7 1 1 50", "b STATUS", "c X", "d VOID 1", "e STATUS"] {
+      expect write_bytes("console", request, 100ms).bytes().is_empty()
+    }
+
+    var replies = ""
+    for _ in 0..5 { replies.add(receive("console")) }
+    expect replies == "a OK\nb OK 2 1\nc ERR UNKNOWN\nd OK\ne OK 2 -\n"
+  })
+}
+
 // Leaves run 1 stopped at version 3, with a pad time in its one lane.
 fn swim_a_heat() {
   expect send("s ARM 1 7 1 1 1000") == "s OK\n"
