@@ -26,6 +26,15 @@ pub fn entries(number: RunNumber, run: Run, stored: Readings) -> List<Entry> {
     }
   }
 
+  // Nobody is placed behind a slower swimmer or level with one, and equal times share a place.
+  claim every mine in result, theirs in result {
+    if mine.hundredths is some(my_time) and theirs.hundredths is some(their_time) {
+      mine.place is some(my_place)
+        and theirs.place is some(their_place)
+        and (my_time < their_time) == (my_place < their_place)
+    }
+  }
+
   outcomes = run.setup.lanes.map(lane => settle_lane(number, run, lane, stored))
   times = outcomes.map(outcome => outcome.time.map(time => timing.cut_to_hundredths(time)))
   places = timing.places(times)
