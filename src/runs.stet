@@ -43,7 +43,13 @@ pub fn Run.has_stamps_of(self, other: Run) -> Bool {
   @start_stamp == other.start_stamp and @stop_stamp == other.stop_stamp
 }
 
-pub fn Run.has_rules_of(self, other: Run) -> Bool { @last_rules == other.last_rules }
+pub fn Run.has_rules_of(self, other: Run) -> Bool {
+  claim if result {
+    every lane: Lane { @last_rule(lane) == other.last_rule(lane) }
+  }
+
+  @last_rules == other.last_rules
+}
 
 // The version and value of the lane's last accepted RULE.
 pub spec fn Run.last_rule(self, lane: Lane) -> (Version, Ruling)? {
