@@ -163,6 +163,9 @@ pub fn Meet.hit(edit self, number: RunNumber, given: [Reading]) -> Size fails Re
   }
 
   claim if succeeds and result == 0 { identical(self, old self) }
+  claim if every reading in given { (old @readings).has(number, reading) } {
+    identical(self, old self)
+  }
 
   // A run that still takes readings refuses those of its own lanes only for lack of room.
   claim if (old @runs).row(number) is some(named)

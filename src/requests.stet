@@ -25,6 +25,15 @@ pub fn run_command(edit state: Meet, command: Command) -> Text fails Refusal {
       }
   }
 
+  // A command takes effect once at most, however late a copy of it arrives. One that changes the
+  // meet is spent from then on, and a spent one changes nothing.
+  claim identical(state, old state) or is_spent(state, command)
+  claim every other: Command {
+    if is_spent(old state, other) { is_spent(state, other) }
+  }
+
+  claim if is_spent(old state, command) { identical(state, old state) }
+
   // R13. A run becomes final only by a FINAL that gives its version, when it's ready to sign.
   claim every number: RunNumber {
     if state.find(number)?.phase == :final and (old state).find(number)?.phase != :final {
@@ -76,6 +85,14 @@ spec fn is_carried_out(state: Meet, command: Command) -> Bool {
     :rule(_, _, lane, ruling) => run.ruling(lane) == ruling
     :final(_, version) => run.phase is :final and run.version == version
     :void(_) => run.phase is :void
+  }
+}
+
+// A later ruling can replace a RULE's, but by then the run is past that RULE's version.
+spec fn is_spent(state: Meet, command: Command) -> Bool {
+  match command {
+    :rule(number, version, _, _) => state.find(number) is some(run) and run.version > version
+    else => is_carried_out(state, command)
   }
 }
 
