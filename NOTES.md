@@ -10,11 +10,13 @@
   own, such as BACKUP_SENT, which names a folder of backup receipts. No reply depends on any of these.
 - **What if a run's version passes 999999999?** It keeps counting, so no RULE or FINAL can name it,
   and the run can only be voided. That takes about a billion rulings on one run.
+- **Should a late copy of a refused request count?** A refusal leaves no trace, so each copy is judged
+  afresh. An ARM that got BUSY is accepted if the network delivers it again once the pool is free.
 
 ## Rules that must always hold
 1. A reading counts for the heat that it names and never for another, however late it arrives.
 2. Nothing that got OK is lost, even in a crash, and a request is applied wholly or not at all.
-3. Sending a request again, or sending readings in another order, never changes a result.
+3. Sending an accepted request again, or sending readings in another order, never changes a result.
 4. A swimmer's time comes from their own lane's pad and buttons, or from the referee. It's never a
    start or a turn, and it's never rounded up.
 5. Nobody is placed behind a slower swimmer, and equal times share a place.

@@ -23,28 +23,76 @@ a heat, run this in bash:
 The last reply is `e OK 1 7 1 STOPPED 5 1:30.12:PAD:1:OK 2:30.12:MEAN:1:OK`.
 
 ## What's proved
+**Results** (src/timing.stet and src/results.stet)
 - **Picking (P1).** Of one source's stamps, the earliest that counts is picked, and none is picked
   only if none counts.
-- **Settling (P2).** A pad or button time always gives a time, between the least and the greatest of
-  them. A pad time is used unless two or three buttons give a backup time that disagrees. A pad and
-  a backup that disagree are always flagged CHECK.
+- **Settling (P2).** Every row of R9's table gives its time, basis and flag. A pad or button time
+  always gives a time, between the least and the greatest of them. A lane with no time, or one that
+  a single button timed, is flagged CHECK unless the referee has ruled on it or the run is void.
 - **Placing (P3).** A place is one plus the number of smaller times, so nobody is placed behind a
-  slower swimmer and equal times share a place. Cutting a time to hundredths never rounds it up.
-- **Storing readings (P4).** An accepted HIT leaves its run with just the old readings and the given
-  ones, each once. No HIT changes another run, and a refused one changes nothing.
-- **No request changes what's stored for a FINAL run,** and a run's readings never change without
-  its version rising. The store also checks both before it saves any change.
-- No datagram can make the parser panic.
+  slower swimmer and equal times share a place. A time is never rounded up.
+- **Each entry comes from its own lane:** from its ruling if it has one, or else from its own pad
+  and three buttons in that run. A time from those is never under the run's minimum, or past its
+  stop. Readings of other lanes and runs can't change a lane's time, basis or flag, and the order in
+  which readings were stored changes nothing in a result.
+- RESULT prints those entries beside that run's state and version, and STATUS prints the next number
+  and the active run. Nothing that's stored can make either panic.
 
-The proofs about stored data assume that the library's tables work as documented.
+**Commands** (src/meet.stet and src/requests.stet)
+- Each of the seven commands is taken for a repeat, refused or accepted just as R3 to R6, R10, R13,
+  R14 and R16 say, with the checks in their order. So a valid one is never refused.
+- A refusal changes nothing, and no command changes a run that it doesn't name. An OK means that the
+  meet holds what was asked for.
+- **Storing readings (P4).** An accepted HIT leaves its run with just the old readings and the given
+  ones, each once, and answers with the number that were new. The run's state, setup, stamps and
+  rulings stay as they were. No other command adds or removes a reading.
+- The version rises by one for START, STOP, RULE and each new reading, and for nothing else (R12).
+- A run becomes FINAL only from STOPPED, by a FINAL that gives its version, with no lane flagged
+  CHECK (R13). A lane's ruling changes only by a RULE for that lane.
+- A command that has changed the meet never changes it again, however late a copy of it arrives.
+
+**The meet, after any number of changes** (src/meet_rules.stet)
+- At most one run is active (R2), and a heat has only one run that isn't VOID (R3).
+- Runs are numbered from 1 with no gaps, and there are at most 5,000.
+- The meet's total is the number of readings that it holds. That's at most 1,000,000, and at most
+  200 for one source in one lane of one run. Each reading belongs to a lane of a run that exists.
+- A run's entries stay the same until its version rises or it's voided, so the referee signs what
+  they read. A FINAL run's result never changes (P7).
+
+**The socket** (src/protocol.stet and src/main.stet)
+- No datagram can make the parser panic.
+- The server sends nothing but replies. A request gets one at most, which goes to its sender. A
+  command's OK isn't sent until the store has returned from making the change.
+
+## Where the proofs stop
+- They begin with a request that has been parsed, and end with the text of its OK or the reason for
+  its refusal. Reading the datagram, the tag, and the words for states, bases, flags and refusals are
+  only tested.
+- They assume that the library's store works as documented: its tables and indexes, that a change
+  which has returned is on disk, and that rows read back unchanged.
+- They're about commands that finish. That no command panics is only tested. A panic ends just that
+  request, which gets no reply.
+- The first three lines about the meet are proved of a new meet and of every change to it. They
+  aren't checked when a folder is opened, and STATUS and ARM rely on them.
+
+## What's also checked at run time
+Before the store saves a change, it checks these rules, which are proved as well:
+- A FINAL run doesn't change.
+- A run's readings, stamps and rulings change only if its version rises.
+- A run is never removed, goes through its states in order, and keeps its setup and stamps.
+- A run becomes FINAL only from STOPPED, at the same version, with no lane flagged CHECK.
+
+A run that's read from the disk has to have the stamps that its state needs.
 
 ## What's only tested
-- That a request is read correctly, and that RESULT gives each lane's own readings and ruling to the
-  proved functions and prints their answers. The flags of lanes with no pad time are only tested too.
-- Which requests are refused or taken for repeats, and the limits. Random meets are compared, reply
-  by reply, with a plain model of the spec (src/model.tests), which leaves out the limits.
-- That the order and repetition of HITs don't matter (P5), that nothing that got OK is lost to a
-  kill, a power failure or a bad disk (P6), and that callers acting at once can't change a FINAL
-  result (P7).
-- A full meet of 5,000 runs and a million readings, on the built server (test/full_meet.py). It takes
-  about 50 MB of memory, and restarts in well under a second.
+- That a request is read correctly, and a bad one gets the right word and tag. The parser is compared
+  with a plain account of the format (src/wire_model.tests), on generated requests and on every
+  one-byte change to a sample of each verb.
+- Whole conversations. Random meets are compared, reply by reply, with a plain model of the spec
+  (src/model.tests), which leaves out the limits. P5 is tested from end to end, with HITs that are
+  shuffled and repeated among other requests.
+- That nothing that got OK is lost to a kill, a power failure or a bad disk (P6).
+- That requests take effect one at a time and are answered in order, even when callers act at once.
+- Two full meets on the built server, each of 5,000 runs and a million readings. One packs them into
+  a few runs (test/full_meet.py), and one spreads them over every lane (test/wide_meet.py). Measured
+  by hand, such a meet takes about 50 MB of memory, and restarts in well under a second.
