@@ -32,9 +32,9 @@ The last reply is `e OK 1 7 1 STOPPED 5 1:30.12:PAD:1:OK 2:30.12:MEAN:1:OK`.
 - **Placing (P3).** A place is one plus the number of smaller times, so nobody is placed behind a
   slower swimmer and equal times share a place. A time is never rounded up.
 - **Each entry comes from its own lane:** from its ruling if it has one, or else from its own pad
-  and three buttons in that run. A time from those is never under the run's minimum, or past its
-  stop. Readings of other lanes and runs can't change a lane's time, basis or flag, and the order in
-  which readings were stored changes nothing in a result.
+  and three buttons in that run. Before it's cut to hundredths, a time from those is never under the
+  run's minimum or past its stop. Readings of other lanes and runs can't change a lane's time, basis
+  or flag, and the order in which readings were stored changes nothing in a result.
 - RESULT prints those entries beside that run's state and version, and STATUS prints the next number
   and the active run. Nothing that's stored can make either panic.
 
@@ -66,8 +66,8 @@ The last reply is `e OK 1 7 1 STOPPED 5 1:30.12:PAD:1:OK 2:30.12:MEAN:1:OK`.
 
 ## Where the proofs stop
 - They begin with a request that has been parsed, and end with the text of its OK or the reason for
-  its refusal. Reading the datagram, the tag, and the words for states, bases, flags and refusals are
-  only tested.
+  its refusal. Reading the datagram and its tag is only tested. So are the words for states, bases,
+  flags and refusals, and the lines of src/main.stet that pass each request and its reply along.
 - They assume that the library's store works as documented: its tables and indexes, that a change
   which has returned is on disk, and that rows read back unchanged.
 - They're about commands that finish. That no command panics is only tested. A panic ends just that
