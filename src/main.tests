@@ -50,6 +50,11 @@ test "an armed run survives a power failure" {
   })
 }
 
+test "no variable but PORT and DATA can keep the server from starting" {
+  stray = each("DATA_THERE=1", "DATA_THERE=yes", "BACKUP_MAX_LAG=weekly")
+  scenarios.run(main, settings: [stray], () => { expect send("a ARM 1 7 1 1,2 20000") == "a OK\n" })
+}
+
 test "a datagram that's far too long is refused under its own tag" {
   scenarios.run(main, () => {
     expect send("big {"x".repeat(60_000)}") == "big ERR TOOLONG\n"
