@@ -19,6 +19,9 @@ const max_datagram_size = 65_536
 claim never uses Udp.send
 claim never uses Udp.reply except [answer]
 
+// It reads no variable but PORT and DATA, and nor do the libraries that it calls.
+claim never uses settings except [read_settings]
+
 data Datagram { sender: net.Peer, bytes: List<u8> }
 
 // Returns the reply that follows the tag, once any change is safely on disk.
@@ -87,12 +90,17 @@ fn serve_until_stopped(port: net.Port) {
   tasks.cancel_when(() => serve(socket), () => { _ = Signal.wait_for_term() })
 }
 
+fn read_settings() -> (net.Port, system.Path) {
+  port = settings.port("PORT") else fail settings.invalid("PORT", "isn't set")
+  folder = settings.path("DATA") else fail settings.invalid("DATA", "isn't set")
+  (port, folder)
+}
+
 // The exit code is 2 for a bad setting, 3 if the data is in use, 4 if it's damaged, and 1 for any
 // other failure.
 fn main() {
   system.private_file_modes()
-  port = settings.port("PORT") else fail settings.invalid("PORT", "isn't set")
-  folder = settings.path("DATA") else fail settings.invalid("DATA", "isn't set")
+  (port, folder) = read_settings()
   with saved_state.Store = database.open_in(folder) {
     database.upkeep().run(() => serve_until_stopped(port))
   }
