@@ -6,8 +6,9 @@
   device to give up on a reading. So the server logs the failure and sends no reply, and the client
   sends the request again.
 - **May the store use the clock and randomness?** Reach says no, but BUILD.md says to use the
-  library's store, which uses both for its own files and upkeep. It also reads a few settings of its
-  own, such as BACKUP_SENT, which names a folder of backup receipts. No reply depends on any of these.
+  library's store, which uses both for its own files and upkeep. No reply depends on either. The
+  alternative is a journal written for this server. Stet's runtime also looks up the machine's memory
+  limit, and reads variables of its own, whose names begin with STET_.
 - **What if a run's version passes 999999999?** It keeps counting, so no RULE or FINAL can name it,
   and the run can only be voided. That takes about a billion rulings on one run.
 - **Should a late copy of a refused request count?** A refusal leaves no trace, so each copy is judged
@@ -25,5 +26,7 @@
 
 ## Other rules
 - PORT and DATA both have to be set, or the server exits with 2.
+- An empty folder always begins a new meet. The store's log then advises setting DATA_THERE, but
+  that has no effect here.
 - Requests are answered in the order that they arrive.
 - A shutdown waits for the request that's being saved, however slow the disk is.

@@ -2,6 +2,7 @@ stet 55 sha384:26ddffcae810c9e652173bd82c143449b901fbec22662ef3d37be99e9c436ea6b
 
 limits src/main.stet
   may listen on 127.0.0.1:$PORT
+  // Never read, since main hides that variable from the store. But stet warns without this line.
   may read $BACKUP_SENT
   may edit $DATA
   nobody may use saved_state.Tx.skip_proof

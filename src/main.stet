@@ -96,12 +96,34 @@ fn read_settings() -> (net.Port, system.Path) {
   (port, folder)
 }
 
+// The store has settings of its own, which the spec doesn't allow. It's given this in place of the
+// environment, so that it uses its defaults and looks for no backup.
+shared type FixedSettings {}
+
+FixedSettings is Env {
+  fn get(self, name: Literal) -> system.Setting? {
+    if name == "BACKUP_SENT" { "none" } else { none }
+  }
+
+  fn get_hidden(self, name: Literal) -> system.HiddenSetting? {
+    system.HiddenSetting.of(try @get(name))
+  }
+
+  fn get_any(self, _name: Str) -> system.Setting? { none }
+
+  fn args(self) -> List<system.Setting> { [] }
+
+  fn names(self) -> List<Text> { [] }
+}
+
 // The exit code is 2 for a bad setting, 3 if the data is in use, 4 if it's damaged, and 1 for any
 // other failure.
 fn main() {
   system.private_file_modes()
   (port, folder) = read_settings()
-  with saved_state.Store = database.open_in(folder) {
-    database.upkeep().run(() => serve_until_stopped(port))
+  with Env = FixedSettings {} {
+    with saved_state.Store = database.open_in(folder) {
+      database.upkeep().run(() => serve_until_stopped(port))
+    }
   }
 }
