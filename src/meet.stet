@@ -1,5 +1,5 @@
 // The meet's stored state, and the requests that change it.
-part meet_rules
+part meet_rules, meet_verdicts
 
 import server/saved_state
 import server/store
@@ -71,14 +71,10 @@ pub fn Meet.active_run(self) -> RunNumber? {
 pub fn Meet.arm(edit self, number: RunNumber, setup: Setup) fails Refusal {
   claim if fails { identical(self, old self) }
   claim if (old self).is_valid() {
-    match (old @runs).row(number) {
-      some(was) if was.setup == setup => succeeds and identical(self, old self)
-      some(_) => fails :conflict
-      none if number != (old self).next_number() => fails :sequence
-      none if any other: RunNumber { (old self).is_active(other) } => fails :busy
-      none if any other: RunNumber { (old self).holds_heat(other, setup) } => fails :duplicate
-      none if number > 5_000 => fails :full
-      none => succeeds
+    match (old self).verdict_on_arm(number, setup) {
+      :repeat => succeeds and identical(self, old self)
+      :refused(reason) => fails refusal and refusal == reason
+      :accepted => succeeds
         and @runs.differs_only_at(old @runs, number)
         and identical(@readings, old @readings)
         and @runs.row(number) is some(now)
@@ -113,12 +109,11 @@ fn Meet.is_heat_taken(self, setup: Setup) -> Bool {
 // R4
 pub fn Meet.start(edit self, number: RunNumber, stamp: Stamp) fails Refusal {
   claim if fails { identical(self, old self) }
-  claim match (old @runs).row(number) {
-    none => fails :no_run
-    some(was) if was.start_stamp == stamp => succeeds and identical(self, old self)
-    some(was) if was.phase is not :armed => fails :state
-    some(_) if not (old self).all_stopped_before(stamp) => fails :clock
-    some(was) => succeeds
+  claim match (old self).verdict_on_start(number, stamp) {
+    :repeat => succeeds and identical(self, old self)
+    :refused(reason) => fails refusal and refusal == reason
+    :accepted => succeeds
+      and (old @runs).row(number) is some(was)
       and @only_edited_run(old self, number) is some(now)
       and now.phase is :running
       and now.start_stamp == stamp
@@ -129,14 +124,6 @@ pub fn Meet.start(edit self, number: RunNumber, stamp: Stamp) fails Refusal {
   last_to_stop = @runs.all_by(it => it.stop).reversed().limit(1).values()
   latest_stop = last_to_stop.first()?.stop_stamp
   @edit_run(number, run => run.start(stamp, latest_stop))
-}
-
-spec fn Meet.all_stopped_before(self, stamp: Stamp) -> Bool {
-  every number: RunNumber {
-    if @runs.row(number) is some(run) and run.phase is :stopped | :final {
-      run.stop_stamp is some(stop) and stop < stamp
-    }
-  }
 }
 
 // R6. Returns how many of the readings were new.
@@ -175,14 +162,10 @@ pub fn Meet.hit(edit self, number: RunNumber, given: [Reading]) -> Size fails Re
   }
 
   // The checks come in R6's order, and the answer is the number of new readings.
-  spec new_ones = (old @readings).new_ones(number, given)
-  claim match (old @runs).row(number) {
-    none => fails :no_run
-    some(_) if new_ones.is_empty() => succeeds and result == 0
-    some(was) if was.phase is :final | :void => fails :state
-    some(was) if new_ones.any(reading => not was.setup.lanes.has(reading.lane)) => fails :lane
-    some(_) if (old @readings).would_overflow(number, new_ones) => fails :full
-    some(_) => succeeds and result == new_ones.size
+  claim match (old self).verdict_on_hit(number, given) {
+    :repeat => succeeds and result == 0
+    :refused(reason) => fails refusal and refusal == reason
+    :accepted => succeeds and result == (old @readings).new_ones(number, given).size
   }
 
   // The total stays right, and both limits on readings are kept.
@@ -204,13 +187,11 @@ pub fn Meet.hit(edit self, number: RunNumber, given: [Reading]) -> Size fails Re
 // R5
 pub fn Meet.stop(edit self, number: RunNumber, stamp: Stamp) fails Refusal {
   claim if fails { identical(self, old self) }
-  claim match (old @runs).row(number) {
-    none => fails :no_run
-    some(was) if was.stop_stamp == stamp => succeeds and identical(self, old self)
-    some(was) if was.phase is not :running => fails :state
-    some(was) if was.start_stamp is some(start) and not (1 <= stamp - start <= 7_200_000) =>
-      fails :clock
-    some(was) => succeeds
+  claim match (old self).verdict_on_stop(number, stamp) {
+    :repeat => succeeds and identical(self, old self)
+    :refused(reason) => fails refusal and refusal == reason
+    :accepted => succeeds
+      and (old @runs).row(number) is some(was)
       and @only_edited_run(old self, number) is some(now)
       and now.phase is :stopped
       and now.start_stamp == was.start_stamp
@@ -226,13 +207,11 @@ pub fn Meet.stop(edit self, number: RunNumber, stamp: Stamp) fails Refusal {
 pub fn Meet.rule(edit self, number: RunNumber, version: Version, lane: Lane, ruling: Ruling)
     fails Refusal {
   claim if fails { identical(self, old self) }
-  claim match (old @runs).row(number) {
-    none => fails :no_run
-    some(was) if was.last_rule(lane) == (version, ruling) => succeeds and identical(self, old self)
-    some(was) if was.phase is not :stopped => fails :state
-    some(was) if not was.setup.lanes.has(lane) => fails :lane
-    some(was) if version != was.version => fails :stale
-    some(was) => succeeds
+  claim match (old self).verdict_on_rule(number, version, lane, ruling) {
+    :repeat => succeeds and identical(self, old self)
+    :refused(reason) => fails refusal and refusal == reason
+    :accepted => succeeds
+      and (old @runs).row(number) is some(was)
       and @only_edited_run(old self, number) is some(now)
       and now.phase is :stopped
       and now.has_stamps_of(was)
@@ -249,15 +228,11 @@ pub fn Meet.rule(edit self, number: RunNumber, version: Version, lane: Lane, rul
 // R13
 pub fn Meet.finalize(edit self, number: RunNumber, version: Version) fails Refusal {
   claim if fails { identical(self, old self) }
-  claim match (old @runs).row(number) {
-    none => fails :no_run
-    some(was) if was.phase is :final and version == was.version =>
-      succeeds and identical(self, old self)
-    some(was) if was.phase is not :stopped => fails :state
-    some(was) if version != was.version => fails :stale
-    some(was) if results.entries(number, was, old @readings).any(entry => entry.flag is :check) =>
-      fails :review
-    some(was) => succeeds
+  claim match (old self).verdict_on_final(number, version) {
+    :repeat => succeeds and identical(self, old self)
+    :refused(reason) => fails refusal and refusal == reason
+    :accepted => succeeds
+      and (old @runs).row(number) is some(was)
       and @only_edited_run(old self, number) is some(now)
       and now.phase is :final
       and now.has_stamps_of(was)
@@ -273,11 +248,11 @@ pub fn Meet.finalize(edit self, number: RunNumber, version: Version) fails Refus
 // R14
 pub fn Meet.void(edit self, number: RunNumber) fails Refusal {
   claim if fails { identical(self, old self) }
-  claim match (old @runs).row(number) {
-    none => fails :no_run
-    some(was) if was.phase is :void => succeeds and identical(self, old self)
-    some(was) if was.phase is :final => fails :state
-    some(was) => succeeds
+  claim match (old self).verdict_on_void(number) {
+    :repeat => succeeds and identical(self, old self)
+    :refused(reason) => fails refusal and refusal == reason
+    :accepted => succeeds
+      and (old @runs).row(number) is some(was)
       and @only_edited_run(old self, number) is some(now)
       and now.phase is :void
       and now.has_stamps_of(was)
