@@ -38,6 +38,9 @@ spec fn Meet.all_stopped_before(self, stamp: Stamp) -> Bool {
 
 // R6
 pub spec fn Meet.verdict_on_hit(self, number: RunNumber, given: [Reading]) -> Verdict {
+  claim (result is :repeat)
+    == (@find(number) is not none and every reading in given { @readings.has(number, reading) })
+
   new_ones = @readings.new_ones(number, given)
   match @find(number) {
     none => :refused(:no_run)

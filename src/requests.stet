@@ -1,6 +1,6 @@
 // Carries out a request on the meet, and words the reply that follows the tag.
 import ./fields { Lane, Reading, RunNumber }
-import ./meet { Meet }
+import ./meet { Meet, Verdict }
 import ./protocol { Command, Query }
 import ./refusal { Refusal }
 import ./results { Entry }
@@ -13,6 +13,18 @@ pub fn run_command(edit state: Meet, command: Command) -> Text fails Refusal {
   // The proofs of the store's rules start from these.
   claim state.runs_follow(old state)
   claim if (old state).is_valid() { state.is_valid() }
+
+  // A command is taken for a repeat, refused or accepted just as the spec says. Once it has been
+  // accepted, a copy of it is a repeat.
+  claim if (old state).is_valid() {
+    match verdict(old state, command) {
+      :repeat => succeeds and identical(state, old state)
+      :refused(reason) => fails refusal and refusal == reason
+      :accepted => succeeds
+        and moves_as_asked(old state, state, command)
+        and verdict(state, command) is :repeat
+    }
+  }
 
   // An OK means that the meet now holds what was asked for.
   claim if succeeds { is_carried_out(state, command) }
@@ -73,6 +85,34 @@ spec fn named_run(command: Command) -> RunNumber {
   match command {
     :arm(number, _) | :start(number, _) | :hit(number, _) | :stop(number, _) => number
     :rule(number, _, _, _) | :final(number, _) | :void(number) => number
+  }
+}
+
+spec fn verdict(state: Meet, command: Command) -> Verdict {
+  match command {
+    :arm(number, setup) => state.verdict_on_arm(number, setup)
+    :start(number, stamp) => state.verdict_on_start(number, stamp)
+    :hit(number, given) => state.verdict_on_hit(number, given)
+    :stop(number, stamp) => state.verdict_on_stop(number, stamp)
+    :rule(number, version, lane, ruling) => state.verdict_on_rule(number, version, lane, ruling)
+    :final(number, version) => state.verdict_on_final(number, version)
+    :void(number) => state.verdict_on_void(number)
+  }
+}
+
+// The phase and the version that an accepted command leaves its run with (R12).
+spec fn moves_as_asked(before: Meet, after: Meet, command: Command) -> Bool {
+  now = after.find(named_run(command)) else return false
+  was = before.find(named_run(command)) else return now.phase is :armed and now.version == 0
+  rise = now.version - was.version
+  match command {
+    :arm(_, _) => false
+    :start(_, _) => now.phase is :running and rise == 1
+    :hit(number, given) =>
+      now.phase == was.phase and rise == before.readings.new_ones(number, given).size
+    :stop(_, _) | :rule(_, _, _, _) => now.phase is :stopped and rise == 1
+    :final(_, _) => now.phase is :final and rise == 0
+    :void(_) => now.phase is :void and rise == 0
   }
 }
 
