@@ -44,9 +44,7 @@ pub fn Run.has_stamps_of(self, other: Run) -> Bool {
 }
 
 pub fn Run.has_rules_of(self, other: Run) -> Bool {
-  claim if result {
-    every lane: Lane { @last_rule(lane) == other.last_rule(lane) }
-  }
+  claim result == every lane: Lane { @last_rule(lane) == other.last_rule(lane) }
 
   @last_rules == other.last_rules
 }
