@@ -70,6 +70,16 @@ test "a change that can't be saved gets no reply, and works when it's sent again
   })
 }
 
+test "a repeat and a refusal are answered even while nothing can be saved" {
+  scenarios.run(main, () => {
+    swim_a_heat()
+    set_disk_fault(:error)
+    expect send("a HIT 1 1:P:4000") == ""
+    expect send("b HIT 1 1:P:5000") == "b OK 0\n"
+    expect send("c VOID 7") == "c ERR NORUN\n"
+  })
+}
+
 test "a shutdown waits for a change that has begun" {
   scenarios.run(main, () => {
     since = checkpoint()
