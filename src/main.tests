@@ -1,6 +1,9 @@
 // These tests run the real main on a simulated network, disk and clock.
+import random
 import server/scenarios { checkpoint, kill, power_loss, send_sigterm, set_disk_fault, start }
 import server/scenarios { udp_connect_to, wait, write_bytes }
+import ./model { Model }
+import ./random_meets { random_request }
 
 with scenarios
 
@@ -77,6 +80,26 @@ test "a repeat and a refusal are answered even while nothing can be saved" {
     expect send("a HIT 1 1:P:4000") == ""
     expect send("b HIT 1 1:P:5000") == "b OK 0\n"
     expect send("c VOID 7") == "c ERR NORUN\n"
+  })
+}
+
+test "on a bad disk, just the requests that would change the meet go unanswered" (seed: u64) {
+  set_time_limit(120s)
+  scenarios.run(main, () => {
+    var rng = random.new(seed), model = Model()
+    for round in 0..6 {
+      is_disk_bad = round % 2 == 1
+      fault: scenarios.DiskFault = if rng.below(2) == 0 { :error } else { :full }
+      set_disk_fault(if is_disk_bad { fault } else { :ok }, optional: true)
+      for _ in 0..12 {
+        request = if rng.below(8) == 0 { "RESULT 1" } else { random_request(edit rng, model) }
+        var next = copy model
+        reply = next.ask(request)
+        is_answered = not is_disk_bad or next == model
+        expect send("t {request}") == if is_answered { "t {reply}\n" } else { "" }
+        if is_answered { model = next }
+      }
+    }
   })
 }
 

@@ -16,6 +16,8 @@ data Settled { ms: Int?, basis: Text, flag: Text }
 
 pub type Model { runs: List<ModelRun> = [] }
 
+pub Model is Equal
+
 pub fn Model.new() -> Model { Model {} }
 
 pub fn Model.run_count(self) -> Int { @runs.size }
