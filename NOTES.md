@@ -1,10 +1,10 @@
 # Notes
 
 ## Open questions about the spec
-- **What should a request get when the disk fails or is full?** The spec has no word for that, and
+- **What should a change get when the disk fails or is full?** The spec has no word for that, and
   an ERR promises that nothing changed, which isn't known after a failed sync. FULL would tell a
   device to give up on a reading. So the server logs the failure and sends no reply, and the client
-  sends the request again.
+  sends the request again. Queries, repeats and refusals are still answered, from what was last saved.
 - **May the store use the clock and randomness?** Reach says no, but BUILD.md says to use the
   library's store, which uses both for its own files and upkeep. No reply depends on either. The
   alternative is a journal written for this server. Stet's runtime also looks up the machine's memory

@@ -62,7 +62,8 @@ The last reply is `e OK 1 7 1 STOPPED 5 1:30.12:PAD:1:OK 2:30.12:MEAN:1:OK`.
 **The socket** (src/protocol.stet and src/main.stet)
 - No datagram can make the parser panic.
 - The server sends nothing but replies. A request gets one at most, which goes to its sender. A
-  command's OK isn't sent until the store has returned from making the change.
+  command that changes the meet doesn't get its OK until the store has returned from making the change.
+- A repeat or a refused command is answered without asking the store to save anything.
 
 ## Where the proofs stop
 - They begin with a request that has been parsed, and end with the text of its OK or the reason for

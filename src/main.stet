@@ -26,14 +26,20 @@ data Datagram { sender: net.Peer, bytes: List<u8> }
 
 // Returns the reply that follows the tag, once any change is safely on disk.
 fn carry_out(datagram: [u8]) -> Text {
-  // R1. The reply to a command is the one that the store returned, so the change has been saved.
+  // R1. The reply to a command either needs no change, or is the one that the store returned once
+  // it had saved the change.
   claim if succeeds and protocol.parse(datagram) returns :command(_) {
-    last saved_state.Database<meet.Meet>.change<Text> returned reply and result == reply
+    (last requests.reply_without_change returned some(known) and result == known)
+      or (last saved_state.Database<meet.Meet>.change<Text> returned reply and result == reply)
   }
+
+  // Only a command that changes the meet depends on the disk.
+  claim before saved_state.Database.change { last requests.reply_without_change returned none }
 
   match protocol.parse(datagram) {
     :query(query) => requests.run_query(database.state(), query)
     :command(command) => {
+      if requests.reply_without_change(database.state(), command) is some(reply) { return reply }
       database.change(rules.no_caller(), (state, _) => requests.run_command(edit state, command))
     }
   }

@@ -38,6 +38,8 @@ pub fn Meet.run(self, number: RunNumber) -> Run fails Refusal {
   @runs.get(number) else fail :no_run
 }
 
+pub fn Meet.get(self, number: RunNumber) -> Run? { @runs.get(number) }
+
 pub spec fn Meet.find(self, number: RunNumber) -> Run? { @runs.row(number) }
 
 // Whether every other run, and all of its readings, are just as they were in `before`.

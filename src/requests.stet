@@ -81,7 +81,31 @@ pub fn run_command(edit state: Meet, command: Command) -> Text fails Refusal {
   "OK"
 }
 
-spec fn named_run(command: Command) -> RunNumber {
+// Answers a command that has nothing to save, which is a repeat or one that's refused. Returns none
+// for any other.
+pub fn reply_without_change(state: Meet, command: Command) -> Text? fails Refusal {
+  claim if state.is_valid() {
+    match verdict(state, command) {
+      :repeat => succeeds and result == if command is :hit(_, _) { "OK 0" } else { "OK" }
+      :refused(reason) => fails refusal and refusal == reason
+      :accepted => succeeds and result is none
+    }
+  }
+
+  // There's never an OK for something that the meet doesn't hold yet.
+  claim if state.is_valid() and succeeds and result is not none { is_carried_out(state, command) }
+
+  var draft = copy state
+
+  // allow(lost-edit): this is a dry run.
+  reply = run_command(edit draft, command)
+
+  // Any change shows in the named run, since even a new reading raises its version.
+  number = named_run(command)
+  if draft.get(number) == state.get(number) { reply } else { none }
+}
+
+fn named_run(command: Command) -> RunNumber {
   match command {
     :arm(number, _) | :start(number, _) | :hit(number, _) | :stop(number, _) => number
     :rule(number, _, _, _) | :final(number, _) | :void(number) => number
