@@ -58,6 +58,19 @@ test "no variable but PORT and DATA can keep the server from starting" {
   scenarios.run(main, settings: [stray], () => { expect send("a ARM 1 7 1 1,2 20000") == "a OK\n" })
 }
 
+test "the machine's date plays no part, and nothing expires" {
+  scenarios.run(main, () => {
+    swim_a_heat()
+    scenarios.move_clock(scenarios.day * each(-3_650, 3_650))
+    wait(1m)
+    expect send("a HIT 1 1:P:4000") == "a OK 1\n"
+
+    power_loss()
+    start([])
+    expect send("r RESULT 1") == "r OK 1 7 1 STOPPED 4 1:4.00:PAD:1:OK\n"
+  })
+}
+
 test "a datagram that's far too long is refused under its own tag" {
   scenarios.run(main, () => {
     expect send("big {"x".repeat(60_000)}") == "big ERR TOOLONG\n"

@@ -167,6 +167,22 @@ test "the referee signs only the result that they read, and then it stands" {
     """)
 }
 
+test "a run whose version has passed 999999999 can only be voided" {
+  var state = Meet()
+  for request in ["ARM 1 7 1 1 50", "START 1 100", "STOP 1 200"] {
+    expect ask(edit state, request) == "OK"
+  }
+
+  state.edit_run(1, run => run.count_new_readings(999_999_997))
+  play(edit state, """
+    RULE 1 999999999 1 DQ => OK
+    RESULT 1 => OK 1 7 1 STOPPED 1000000000 1:-:DQ:-:OK
+    FINAL 1 999999999 => ERR STALE
+    FINAL 1 1000000000 => ERR MALFORMED
+    VOID 1 => OK
+    """)
+}
+
 // Returns the first of the store's rules that this edit breaks, or "none". Run 1 is final, run 2 is
 // void, run 3 is stopped with a lane to check, and run 4 is armed.
 fn broken_rule(make_edit: fn(edit Meet) fails Refusal) -> Text {
