@@ -10,9 +10,12 @@
   alternative is a journal written for this server. Stet's runtime also looks up the machine's memory
   limit, and reads variables of its own, whose names begin with STET_.
 - **What if a run's version passes 999999999?** It keeps counting, so no RULE or FINAL can name it,
-  and the run can only be voided. That takes about a billion rulings on one run.
+  and the run can only be voided. That takes about a billion rulings on one run. The
+  alternative is to refuse the change with FULL, which the spec's limits don't list.
 - **Should a late copy of a refused request count?** A refusal leaves no trace, so each copy is judged
   afresh. An ARM that got BUSY is accepted if the network delivers it again once the pool is free.
+- **Should PORT=0 be refused?** The system then picks a port, and the log doesn't say which. The
+  alternative is to exit with 2.
 
 ## Rules that must always hold
 1. A reading counts for the heat that it names and never for another, however late it arrives.
@@ -25,7 +28,8 @@
 7. Only one heat is in the water at a time, and a heat has only one run that isn't void.
 
 ## Other rules
-- PORT and DATA both have to be set, or the server exits with 2.
+- PORT and DATA both have to be set, or the server exits with 2. It exits with 3 if another server
+  is using the folder, and with 4 if the saved meet is damaged.
 - An empty folder always begins a new meet. The store's log then advises setting DATA_THERE, but
   that has no effect here.
 - Requests are answered in the order that they arrive.

@@ -41,6 +41,8 @@ The last reply is `e OK 1 7 1 STOPPED 5 1:30.12:PAD:1:OK 2:30.12:MEAN:1:OK`.
 **Commands** (src/meet.stet and src/requests.stet)
 - Each of the seven commands is taken for a repeat, refused or accepted just as R3 to R6, R10, R13,
   R14 and R16 say, with the checks in their order. So a valid one is never refused.
+- An accepted command leaves its run in just the state that the spec gives, and a copy that follows
+  it at once is a repeat.
 - A refusal changes nothing, and no command changes a run that it doesn't name. An OK means that the
   meet holds what was asked for.
 - **Storing readings (P4).** An accepted HIT leaves its run with just the old readings and the given
@@ -62,19 +64,22 @@ The last reply is `e OK 1 7 1 STOPPED 5 1:30.12:PAD:1:OK 2:30.12:MEAN:1:OK`.
 **The socket** (src/protocol.stet and src/main.stet)
 - No datagram can make the parser panic.
 - The server sends nothing but replies. A request gets one at most, which goes to its sender. A
-  command that changes the meet doesn't get its OK until the store has returned from making the change.
+  command that changes the meet gets no OK until the store has returned from making the change.
 - A repeat or a refused command is answered without asking the store to save anything.
+- Neither the server's code nor its libraries read the environment, except where PORT and DATA are
+  read.
 
 ## Where the proofs stop
 - They begin with a request that has been parsed, and end with the text of its OK or the reason for
   its refusal. Reading the datagram and its tag is only tested. So are the words for states, bases,
-  flags and refusals, and the lines of src/main.stet that pass each request and its reply along.
+  flags and refusals, and the lines of src/main.stet that pass along each request, the saved meet and
+  the reply.
 - They assume that the library's store works as documented: its tables and indexes, that a change
   which has returned is on disk, and that rows read back unchanged.
 - They're about commands that finish. That no command panics is only tested. A panic ends just that
   request, which gets no reply.
 - The first three lines about the meet are proved of a new meet and of every change to it. They
-  aren't checked when a folder is opened, and STATUS and ARM rely on them.
+  aren't checked when a folder is opened, and the proofs about STATUS and the commands rely on them.
 
 ## What's also checked at run time
 Before the store saves a change, it checks these rules, which are proved as well:
@@ -93,6 +98,8 @@ A run that's read from the disk has to have the stamps that its state needs.
   (src/model.tests), which leaves out the limits. P5 is tested from end to end, with HITs that are
   shuffled and repeated among other requests.
 - That nothing that got OK is lost to a kill, a power failure or a bad disk (P6).
+- That queries, repeats and refusals get their replies while the disk is failing, and that the server
+  won't start on a folder that's damaged or in use (test/bad_folder.py).
 - That requests take effect one at a time and are answered in order, even when callers act at once.
 - Two full meets on the built server, each of 5,000 runs and a million readings. One packs them into
   a few runs (test/full_meet.py), and one spreads them over every lane (test/wide_meet.py). Measured
