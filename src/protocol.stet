@@ -21,6 +21,13 @@ pub type Command =
   | final(RunNumber, Version)
   | void(RunNumber)
 
+pub fn Command.run_number(self) -> RunNumber {
+  match self {
+    :arm(run, _) | :start(run, _) | :hit(run, _) | :stop(run, _) => run
+    :rule(run, _, _, _) | :final(run, _) | :void(run) => run
+  }
+}
+
 pub type Query = status | result(RunNumber)
 
 // Returns the tag for the reply, whatever else is wrong with the datagram.

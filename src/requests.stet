@@ -101,11 +101,11 @@ pub fn reply_without_change(state: Meet, command: Command) -> Text? fails Refusa
   reply = run_command(edit draft, command)
 
   // Any change shows in the named run, since even a new reading raises its version.
-  number = named_run(command)
+  number = command.run_number()
   if draft.get(number) == state.get(number) { reply } else { none }
 }
 
-fn named_run(command: Command) -> RunNumber {
+spec fn named_run(command: Command) -> RunNumber {
   match command {
     :arm(number, _) | :start(number, _) | :hit(number, _) | :stop(number, _) => number
     :rule(number, _, _, _) | :final(number, _) | :void(number) => number
