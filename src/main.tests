@@ -1,4 +1,5 @@
 // These tests run the real main on a simulated network, disk and clock.
+import net
 import random
 import server/scenarios { checkpoint, kill, power_loss, send_sigterm, set_disk_fault, start }
 import server/scenarios { udp_connect_to, wait, write_bytes }
@@ -161,7 +162,10 @@ test "P6: whatever fails, a HIT is stored whole or not at all, and one that got 
     swim_a_heat()
     hit = "HIT 1 1:P:4000 1:A:3000 1:B:3100"
     reply = simulate(() => send("h {hit}"))
-    expect reply == "h OK 3\n" or reply == ""
+
+    // If the network repeats the HIT and loses the first reply, the client hears the second.
+    was_counted = Udp.reply.calls.any(call => call.args.bytes == "h OK 3\n".bytes)
+    expect reply == "h OK 3\n" or reply == "" or (reply == "h OK 0\n" and was_counted)
 
     with_all = "r OK 1 7 1 STOPPED 6 1:3.05:MEAN:1:CHECK\n"
     with_none = "r OK 1 7 1 STOPPED 3 1:5.00:PAD:1:OK\n"
@@ -173,6 +177,17 @@ test "P6: whatever fails, a HIT is stored whole or not at all, and one that got 
     power_loss()
     start([])
     expect send("r RESULT 1") == with_all
+  })
+}
+
+test "a HIT that the network repeats counts once, even if its first reply is lost" {
+  scenarios.run(main, () => {
+    swim_a_heat()
+    reply =
+      simulate(replay: "repeated(datagram, 1), lost(datagram, 2)", () => send("h HIT 1 1:P:4000"))
+    expect reply == "h OK 0\n"
+    expect Udp.reply.calls.any(call => call.args.bytes == "h OK 1\n".bytes)
+    expect send("r RESULT 1") == "r OK 1 7 1 STOPPED 4 1:4.00:PAD:1:OK\n"
   })
 }
 
