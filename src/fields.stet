@@ -12,6 +12,7 @@ pub type Lanes = List<Lane> where it.size > 0 and every i in 1..it.size { it[i -
 pub type RaceTime = Int where 1 <= it <= max_race_ms
 pub type Stamp = Int where 0 <= it <= max_stamp  // Milliseconds on the pool clock.
 pub type Version = Int where 0 <= it <= 999_999_999
+pub type ItemNumber = Int where 1 <= it <= 9_999  // Where a page begins.
 
 // What ARM says about a run. `min_time` is the shortest believable race time.
 pub data Setup { event: Event, heat: Heat, lanes: Lanes, min_time: RaceTime }

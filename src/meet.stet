@@ -3,6 +3,7 @@ part meet_rules, meet_verdicts
 
 import server/saved_state
 import server/store
+import ./events { EventRuns }
 import ./fields { Event, Heat, Lane, Reading, Ruling, RunNumber, Setup, Stamp, Version }
 import ./readings { Readings }
 import ./refusal { Refusal }
@@ -39,6 +40,13 @@ pub fn Meet.run(self, number: RunNumber) -> Run fails Refusal {
 }
 
 pub fn Meet.get(self, number: RunNumber) -> Run? { @runs.get(number) }
+
+// R17
+pub fn Meet.runs_of(self, event: Event) -> EventRuns fails Refusal {
+  found = @runs.all().to_list().filter(((_, run)) => run.setup.event == event)
+  if found.is_empty() { fail :no_event }
+  found
+}
 
 pub spec fn Meet.find(self, number: RunNumber) -> Run? { @runs.row(number) }
 

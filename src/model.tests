@@ -14,7 +14,8 @@ data ModelRun {
 
 data Settled { ms: Int?, basis: Text, flag: Text }
 
-pub type Model { runs: List<ModelRun> = [] }
+// `event_versions` is counted as requests come, and has each event that exists.
+pub type Model { runs: List<ModelRun> = [], event_versions: Map<Text, Int> = Map() }
 
 pub Model is Equal
 
@@ -30,6 +31,42 @@ pub fn Model.ask(edit self, request: Str) -> Text {
   words = request.words().map(word => "{word}")
   verb = words[0]
   values = copy words[1..]
+  if verb == "HEATS" { return @ask_about_event(values) }
+
+  at = (values.first()?.to_int() else 0) - 1
+  before = copy @runs.get(at)
+  reply = @ask_about_runs(verb, values)
+  if @runs.get(at) is some(after) and before != after {
+    rise = Int(verb is "ARM" | "FINAL" | "VOID") + after.version() - (before?.version() else 0)
+    @event_versions.get_or_insert(after.arm[1], 0) += rise
+  }
+
+  reply
+}
+
+fn Model.ask_about_event(self, values: [Text]) -> Text {
+  event = values[0]
+  version = @event_versions.get(event) else return "ERR NOEVENT"
+  items = heat_items(@runs.filter(run => run.arm[1] == event))
+  from = int(values[1])
+  var reply = "OK {event} OPEN {version} {items.size}"
+  for i, item in items {
+    if from <= i + 1 < from + 25 { reply.add(" {item}") }
+  }
+
+  reply
+}
+
+fn heat_items(runs: [ModelRun]) -> List<Text> {
+  var latest = Map<Int, Text>()
+  for run in runs {
+    latest[int(run.arm[2])] = "{run.arm[2]}:{run.arm[0]}:{run.state}"
+  }
+
+  latest.keys().sorted().filter_map(heat => latest.get(heat))
+}
+
+fn Model.ask_about_runs(edit self, verb: Str, values: List<Text>) -> Text {
   active = @runs.find_where(run => run.state == "ARMED" or run.state == "RUNNING")
   if verb == "STATUS" {
     return "OK {@runs.size + 1} {if active is some(at) { "{at + 1}" } else { "-" }}"

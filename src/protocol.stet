@@ -2,7 +2,8 @@
 must not panic
 
 import ./fields {
-  Event, Heat, Lane, Lanes, RaceTime, Reading, Ruling, RunNumber, Setup, Source, Stamp, Version,
+  Event, Heat, ItemNumber, Lane, Lanes, RaceTime, Reading, Ruling, RunNumber, Setup, Source, Stamp,
+  Version,
 }
 import ./refusal { Refusal }
 
@@ -28,7 +29,7 @@ pub fn Command.run_number(self) -> RunNumber {
   }
 }
 
-pub type Query = status | result(RunNumber)
+pub type Query = status | result(RunNumber) | heats(Event, ItemNumber)
 
 // Returns the tag for the reply, whatever else is wrong with the datagram.
 pub fn reply_tag(datagram: [u8]) -> Text {
@@ -67,6 +68,7 @@ table Verb | word: Str | min_fields: Int {
   void     | "VOID"    | 1
   status   | "STATUS"  | 0
   result   | "RESULT"  | 1
+  heats    | "HEATS"   | 2
 }
 
 fn parse_request(word: [u8], values: [[u8]]) -> Request fails Refusal {
@@ -79,6 +81,7 @@ fn parse_fields(verb: Verb, values: [[u8]]) -> Request? {
   match (verb, values) {
     (:status, []) => :query(:status)
     (:result, [run]) => :query(:result(try parse_run(run)))
+    (:heats, [event, from]) => :query(:heats(try parse_event(event), try parse_item_number(from)))
     else => :command(try parse_command(verb, values))
   }
 }
@@ -86,7 +89,7 @@ fn parse_fields(verb: Verb, values: [[u8]]) -> Request? {
 fn parse_command(verb: Verb, values: [[u8]]) -> Command? {
   match (verb, values) {
     (:arm, [run, event, heat, lanes, min_time]) => :arm(try parse_run(run), Setup {
-      event: try Event.of(try parse_number(event)),
+      event: try parse_event(event),
       heat: try Heat.of(try parse_number(heat)),
       lanes: try parse_lanes(lanes),
       min_time: try parse_race_time(min_time),
@@ -112,6 +115,10 @@ fn parse_number(word: [u8]) -> Int? {
 }
 
 fn parse_run(word: [u8]) -> RunNumber? { RunNumber.of(try parse_number(word)) }
+
+fn parse_event(word: [u8]) -> Event? { Event.of(try parse_number(word)) }
+
+fn parse_item_number(word: [u8]) -> ItemNumber? { ItemNumber.of(try parse_number(word)) }
 
 fn parse_lane(word: [u8]) -> Lane? { Lane.of(try parse_number(word)) }
 

@@ -117,6 +117,8 @@ const samples: List<Text> = [
   "a FINAL 999999 999999999",
   "a VOID 1",
   "a RESULT 999999",
+  "a HEATS 1 1",
+  "a HEATS 999 9999",
   "0123456789abcdeZ STATUS\n",
 ]
 

@@ -5,6 +5,7 @@ pub table Refusal | word: Str {
   malformed       | "MALFORMED"
   unknown         | "UNKNOWN"
   no_run          | "NORUN"
+  no_event        | "NOEVENT"
   conflict        | "CONFLICT"
   sequence        | "SEQUENCE"
   busy            | "BUSY"

@@ -1,9 +1,12 @@
 // Carries out a request on the meet, and words the reply that follows the tag.
-import ./fields { Lane, Reading, RunNumber }
+import ./events
+import ./fields { Event, ItemNumber, Lane, Reading, RunNumber }
 import ./meet { Meet, Verdict }
 import ./protocol { Command, Query }
 import ./refusal { Refusal }
 import ./results { Entry }
+
+const page_size = 25
 
 pub fn run_command(edit state: Meet, command: Command) -> Text fails Refusal {
   // R1. A refusal changes nothing, and no command changes a run that it doesn't name.
@@ -170,11 +173,13 @@ pub fn run_query(state: Meet, query: Query) -> Text fails Refusal {
       none => fails :no_run
       some(_) => succeeds and result == "OK " + format_result(state, number)
     }
+    :heats(_, _) => succeeds or fails :no_event
   }
 
   match query {
     :status => "OK {state.next_number()} {number_or_dash(state.active_run())}"
     :result(number) => "OK {format_result(state, number)}"
+    :heats(event, from) => "OK {format_heats(state, event, from)}"
   }
 }
 
@@ -198,6 +203,23 @@ fn format_result(state: Meet, number: RunNumber) -> Text fails Refusal {
   run = state.run(number)
   entries = results.entries(number, run, state.readings).map(entry => format_entry(entry))
   "{number} {run.setup.event} {run.setup.heat} {run.phase.word} {run.version} {entries.join(" ")}"
+}
+
+fn format_heats(state: Meet, event: Event, from: ItemNumber) -> Text fails Refusal {
+  event_runs = state.runs_of(event)
+  version = events.version(event_runs)
+  heats = events.latest_runs(event_runs)
+  items = page(heats, from).map(((number, run)) => "{run.setup.heat}:{number}:{run.phase.word}")
+  format_page(event, version, heats.size, items)
+}
+
+// R21
+fn page<T>(items: [T], from: ItemNumber) -> [T] {
+  if from > items.size { items[..0] } else { items[from - 1..].first_items(page_size) }
+}
+
+fn format_page(event: Event, version: Int, total: Size, items: [Text]) -> Text {
+  (["{event} OPEN {version} {total}"] + items).join(" ")
 }
 
 fn format_entry(entry: Entry) -> Text {

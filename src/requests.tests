@@ -11,7 +11,8 @@ test "every reply and result agrees with the model" (seed: u64) {
     sent.push(request)
 
     named_run = request.words().get(1) else panic("each of these requests names a run")
-    for each in [request, "RESULT {named_run}", "STATUS"] {
+    page = "{1 + rng.below(2)} {1 + rng.below(3)}"
+    for each in [request, "RESULT {named_run}", "STATUS", "HEATS {page}"] {
       expect "{each} => {ask(edit state, each)}" == "{each} => {model.ask(each)}"
     }
   }

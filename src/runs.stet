@@ -78,6 +78,8 @@ pub fn Run.stop(edit self, stamp: Stamp) fails Refusal {
 
 pub fn Run.takes_readings(self) -> Bool { @phase is :armed | :running | :stopped }
 
+pub fn Run.has_ended(self) -> Bool { @phase is :final | :void }
+
 // R12
 pub fn Run.count_new_readings(edit self, count: Size) { @version += count }
 

@@ -8,6 +8,7 @@ pub fn spell(request: Request) -> Text {
   match request {
     :query(:status) => "STATUS"
     :query(:result(run)) => "RESULT {run}"
+    :query(:heats(event, from)) => "HEATS {event} {from}"
     :command(:arm(run, setup)) => {
       lanes = setup.lanes.map(lane => "{lane}").join(",")
       "ARM {run} {setup.event} {setup.heat} {lanes} {setup.min_time}"
@@ -72,6 +73,7 @@ fn field_names(verb: Str) -> List<Text>? {
     "RULE" => ["run", "version", "lane", "value"]
     "FINAL" => ["run", "version"]
     "VOID" | "RESULT" => ["run"]
+    "HEATS" => ["event", "from"]
     "STATUS" => []
     else => none
   }
@@ -81,6 +83,7 @@ fn is_field(name: Str, text: Str) -> Bool {
   match name {
     "run" => is_number(text, 1, 999_999)
     "event" | "heat" => is_number(text, 1, 999)
+    "from" => is_number(text, 1, 9_999)
     "lane" => is_number(text, 0, 9)
     "lanes" => {
       lanes = text.split(',').list()

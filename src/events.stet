@@ -1,0 +1,22 @@
+// What an event's runs add up to. Its version and its heats aren't saved, so they can't be stale,
+// and a meet from before they were counted has them too.
+import ./fields { RunNumber }
+import ./runs { Run }
+
+// One event's runs, void ones included, in the order that they were armed.
+pub type EventRuns = List<(RunNumber, Run)>
+
+// R18
+pub fn version(event_runs: EventRuns) -> Int { event_runs.sum(((_, run)) => share_of_version(run)) }
+
+// One for the run's ARM, one for its FINAL or VOID, of which it can't have both, and its own
+// version.
+fn share_of_version(run: Run) -> Int { 1 + Int(run.has_ended()) + run.version }
+
+// R19. Returns the latest run of each heat, by ascending heat.
+pub fn latest_runs(take event_runs: EventRuns) -> EventRuns {
+  var latest = event_runs
+  latest.sort_by(((number, run)) => (run.setup.heat, -number))
+  latest.dedup_by(((_, run)) => run.setup.heat)
+  latest
+}
