@@ -31,7 +31,7 @@ pub fn Model.ask(edit self, request: Str) -> Text {
   words = request.words().map(word => "{word}")
   verb = words[0]
   values = copy words[1..]
-  if verb == "HEATS" { return @ask_about_event(values) }
+  if verb is "HEATS" | "STANDINGS" { return @ask_about_event(verb, values) }
 
   at = (values.first()?.to_int() else 0) - 1
   before = copy @runs.get(at)
@@ -44,10 +44,11 @@ pub fn Model.ask(edit self, request: Str) -> Text {
   reply
 }
 
-fn Model.ask_about_event(self, values: [Text]) -> Text {
+fn Model.ask_about_event(self, verb: Str, values: [Text]) -> Text {
   event = values[0]
   version = @event_versions.get(event) else return "ERR NOEVENT"
-  items = heat_items(@runs.filter(run => run.arm[1] == event))
+  runs = @runs.filter(run => run.arm[1] == event)
+  items = if verb == "HEATS" { heat_items(runs) } else { standings_items(runs) }
   from = int(values[1])
   var reply = "OK {event} OPEN {version} {items.size}"
   for i, item in items {
@@ -64,6 +65,25 @@ fn heat_items(runs: [ModelRun]) -> List<Text> {
   }
 
   latest.keys().sorted().filter_map(heat => latest.get(heat))
+}
+
+// Works from the text of RESULT's entries.
+fn standings_items(runs: [ModelRun]) -> List<Text> {
+  entries = runs.filter(run => run.state is "STOPPED" | "FINAL").flat_map(run => {
+    run.entries().map(entry => "{run.arm[2]}:{entry}".split(':').map(part => "{part}"))
+  })
+
+  times = entries.map(parts => parts[2].replace(".", "").to_int())
+  in_order = times.filter_map(time => time).sorted()
+  var items = List<(Int, Int, Int, Text)>()
+  for i, parts in entries {
+    place = times[i].map(time => 1 + (in_order.find(time) else panic("each time was listed")))
+    shown = if place is some(n) { "{n}" } else { "-" }
+    item = "{parts[..4].join(":")}:{shown}:{parts[5]}"
+    items.push((place else Int.max_value(), int(parts[0]), int(parts[1]), item))
+  }
+
+  items.sorted().map(item => item.3)
 }
 
 fn Model.ask_about_runs(edit self, verb: Str, values: List<Text>) -> Text {

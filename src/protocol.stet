@@ -29,7 +29,11 @@ pub fn Command.run_number(self) -> RunNumber {
   }
 }
 
-pub type Query = status | result(RunNumber) | heats(Event, ItemNumber)
+pub type Query =
+  | status
+  | result(RunNumber)
+  | heats(Event, ItemNumber)
+  | standings(Event, ItemNumber)
 
 // Returns the tag for the reply, whatever else is wrong with the datagram.
 pub fn reply_tag(datagram: [u8]) -> Text {
@@ -58,17 +62,18 @@ fn is_tag(word: [u8]) -> Bool {
   1 <= word.size <= max_tag_size and word.all(byte => byte is 'a'..='z' | 'A'..='Z' | '0'..='9')
 }
 
-table Verb | word: Str | min_fields: Int {
-  arm      | "ARM"     | 5
-  start    | "START"   | 2
-  hit      | "HIT"     | 2
-  stop     | "STOP"    | 2
-  rule     | "RULE"    | 4
-  final    | "FINAL"   | 2
-  void     | "VOID"    | 1
-  status   | "STATUS"  | 0
-  result   | "RESULT"  | 1
-  heats    | "HEATS"   | 2
+table Verb  | word: Str   | min_fields: Int {
+  arm       | "ARM"       | 5
+  start     | "START"     | 2
+  hit       | "HIT"       | 2
+  stop      | "STOP"      | 2
+  rule      | "RULE"      | 4
+  final     | "FINAL"     | 2
+  void      | "VOID"      | 1
+  status    | "STATUS"    | 0
+  result    | "RESULT"    | 1
+  heats     | "HEATS"     | 2
+  standings | "STANDINGS" | 2
 }
 
 fn parse_request(word: [u8], values: [[u8]]) -> Request fails Refusal {
@@ -82,6 +87,8 @@ fn parse_fields(verb: Verb, values: [[u8]]) -> Request? {
     (:status, []) => :query(:status)
     (:result, [run]) => :query(:result(try parse_run(run)))
     (:heats, [event, from]) => :query(:heats(try parse_event(event), try parse_item_number(from)))
+    (:standings, [event, from]) =>
+      :query(:standings(try parse_event(event), try parse_item_number(from)))
     else => :command(try parse_command(verb, values))
   }
 }

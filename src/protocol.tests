@@ -119,6 +119,8 @@ const samples: List<Text> = [
   "a RESULT 999999",
   "a HEATS 1 1",
   "a HEATS 999 9999",
+  "a STANDINGS 1 1",
+  "a STANDINGS 999 9999",
   "0123456789abcdeZ STATUS\n",
 ]
 

@@ -5,6 +5,7 @@ import ./meet { Meet, Verdict }
 import ./protocol { Command, Query }
 import ./refusal { Refusal }
 import ./results { Entry }
+import ./standings
 
 const page_size = 25
 
@@ -173,13 +174,14 @@ pub fn run_query(state: Meet, query: Query) -> Text fails Refusal {
       none => fails :no_run
       some(_) => succeeds and result == "OK " + format_result(state, number)
     }
-    :heats(_, _) => succeeds or fails :no_event
+    :heats(_, _) | :standings(_, _) => succeeds or fails :no_event
   }
 
   match query {
     :status => "OK {state.next_number()} {number_or_dash(state.active_run())}"
     :result(number) => "OK {format_result(state, number)}"
     :heats(event, from) => "OK {format_heats(state, event, from)}"
+    :standings(event, from) => "OK {format_standings(state, event, from)}"
   }
 }
 
@@ -211,6 +213,16 @@ fn format_heats(state: Meet, event: Event, from: ItemNumber) -> Text fails Refus
   heats = events.latest_runs(event_runs)
   items = page(heats, from).map(((number, run)) => "{run.setup.heat}:{number}:{run.phase.word}")
   format_page(event, version, heats.size, items)
+}
+
+fn format_standings(state: Meet, event: Event, from: ItemNumber) -> Text fails Refusal {
+  event_runs = state.runs_of(event)
+  swims = standings.rank(event_runs, state.readings)
+  items = page(swims, from).map(swim => {
+    "{swim.heat}:{format_entry(Entry { ..swim.entry, place: standings.place(swim, swims) })}"
+  })
+
+  format_page(event, events.version(event_runs), swims.size, items)
 }
 
 // R21

@@ -12,7 +12,7 @@ test "every reply and result agrees with the model" (seed: u64) {
 
     named_run = request.words().get(1) else panic("each of these requests names a run")
     page = "{1 + rng.below(2)} {1 + rng.below(3)}"
-    for each in [request, "RESULT {named_run}", "STATUS", "HEATS {page}"] {
+    for each in [request, "RESULT {named_run}", "STATUS", "HEATS {page}", "STANDINGS {page}"] {
       expect "{each} => {ask(edit state, each)}" == "{each} => {model.ask(each)}"
     }
   }

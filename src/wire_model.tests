@@ -9,6 +9,7 @@ pub fn spell(request: Request) -> Text {
     :query(:status) => "STATUS"
     :query(:result(run)) => "RESULT {run}"
     :query(:heats(event, from)) => "HEATS {event} {from}"
+    :query(:standings(event, from)) => "STANDINGS {event} {from}"
     :command(:arm(run, setup)) => {
       lanes = setup.lanes.map(lane => "{lane}").join(",")
       "ARM {run} {setup.event} {setup.heat} {lanes} {setup.min_time}"
@@ -73,7 +74,7 @@ fn field_names(verb: Str) -> List<Text>? {
     "RULE" => ["run", "version", "lane", "value"]
     "FINAL" => ["run", "version"]
     "VOID" | "RESULT" => ["run"]
-    "HEATS" => ["event", "from"]
+    "HEATS" | "STANDINGS" => ["event", "from"]
     "STATUS" => []
     else => none
   }
