@@ -69,3 +69,62 @@ test "a page holds the next 25 items, or as many as remain" {
     HEATS 7 9999 => OK 7 OPEN 54 27
     """)
 }
+
+test "CLOSE's checks come in order, after its repeat" {
+  play_new_meet("""
+    CLOSE 7 0 1 => ERR NOEVENT
+    ARM 1 7 1 1 50 => OK
+    CLOSE 7 0 2 => ERR STATE
+    START 1 100 => OK
+    CLOSE 7 2 1 => ERR STATE
+    HIT 1 1:P:190 => OK 1
+    STOP 1 200 => OK
+    CLOSE 7 4 1 => ERR STATE
+    FINAL 1 3 => OK
+    ARM 2 7 2 1 50 => OK
+    CLOSE 7 6 1 => ERR STATE
+    VOID 2 => OK
+    ARM 3 8 1 1 50 => OK
+    CLOSE 7 6 2 => ERR STALE
+    CLOSE 7 8 1 => ERR STALE
+    CLOSE 7 7 2 => ERR REVIEW
+    CLOSE 7 7 1 => OK
+    CLOSE 7 7 1 => OK
+    CLOSE 7 6 1 => ERR STATE
+    CLOSE 7 7 2 => ERR STATE
+    HEATS 7 1 => OK 7 CLOSED 7 2 1:1:FINAL 2:2:VOID
+    HEATS 8 1 => OK 8 OPEN 1 1 1:3:ARMED
+    VOID 3 => OK
+    CLOSE 8 2 1 => ERR REVIEW
+    """)
+}
+
+test "a closed event takes no new run, but its old requests are still repeats" {
+  play_new_meet("""
+    ARM 1 7 1 1 50 => OK
+    START 1 100 => OK
+    STOP 1 200 => OK
+    RULE 1 2 1 90 => OK
+    FINAL 1 3 => OK
+    ARM 2 7 2 1 50 => OK
+    HIT 2 1:P:5 => OK 1
+    VOID 2 => OK
+    CLOSE 7 8 1 => OK
+    ARM 1 7 3 1 50 => ERR CONFLICT
+    ARM 4 7 3 1 50 => ERR SEQUENCE
+    ARM 3 7 1 1 50 => ERR CLOSED
+    ARM 3 7 2 1 50 => ERR CLOSED
+    ARM 3 7 3 1 50 => ERR CLOSED
+    ARM 3 8 1 1 50 => OK
+    ARM 4 7 3 1 50 => ERR BUSY
+    ARM 1 7 1 1 50 => OK
+    START 1 100 => OK
+    STOP 1 200 => OK
+    RULE 1 2 1 90 => OK
+    FINAL 1 3 => OK
+    HIT 2 1:P:5 => OK 0
+    VOID 2 => OK
+    HIT 1 1:P:190 => ERR STATE
+    STANDINGS 7 1 => OK 7 CLOSED 8 1 1:1:0.09:MANUAL:1:OK
+    """)
+}

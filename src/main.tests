@@ -41,6 +41,17 @@ test "the owner's example" {
       == "a9 OK 1 7 1 STOPPED 12 1:30.12:PAD:1:OK 2:30.12:MEAN:1:OK 3:31.10:MEDIAN:3:CHECK 4:33.45:PAD:4:OK\n"
     expect send("b1 RESULT 2\n") == "b1 OK 2 7 2 ARMED 0 1:-:NONE:-:CHECK 4:-:NONE:-:CHECK\n"
     expect send("b2 FINAL 1 12\n") == "b2 ERR REVIEW\n"
+
+    expect send("h HEATS 7 1\n") == "h OK 7 OPEN 14 2 1:1:STOPPED 2:2:ARMED\n"
+    expect send("c1 START 2 150000\n") == "c1 OK\n"
+    expect send("c2 HIT 2 1:P:180120 4:P:181059\n") == "c2 OK 2\n"
+    expect send("c3 STOP 2 190000\n") == "c3 OK\n"
+    expect send("c4 STANDINGS 7 2\n")
+      == "c4 OK 7 OPEN 18 6 1:2:30.12:MEAN:1:OK 2:1:30.12:PAD:1:OK 2:4:31.05:PAD:4:OK 1:3:31.10:MEDIAN:5:CHECK 1:4:33.45:PAD:6:OK\n"
+    expect send("c5 VOID 1\n") == "c5 OK\n"
+    expect send("c6 FINAL 2 4\n") == "c6 OK\n"
+    expect send("c7 CLOSE 7 20 1\n") == "c7 OK\n"
+    expect send("c8 ARM 3 7 1 1,2,3,4 20000\n") == "c8 ERR CLOSED\n"
   })
 }
 

@@ -4,7 +4,7 @@ part meet_rules, meet_verdicts
 import server/saved_state
 import server/store
 import ./events { EventRuns }
-import ./fields { Event, Heat, Lane, Reading, Ruling, RunNumber, Setup, Stamp, Version }
+import ./fields { Closing, Event, Heat, Lane, Reading, Ruling, RunNumber, Setup, Stamp, Version }
 import ./readings { Readings }
 import ./refusal { Refusal }
 import ./results
@@ -27,6 +27,8 @@ pub type Meet {
   // Runs are numbered from 1 with no gaps, and are never removed.
   runs: store.Table<RunNumber, Run, store.InMemory, RunIndexes> = store.Table(),
   pub readonly readings: Readings = Readings(),
+  // The CLOSE that closed each event. Every other event is open.
+  closings: store.Table<Event, Closing> = store.Table(),
 }
 
 pub Meet is store.Tables
@@ -48,12 +50,14 @@ pub fn Meet.runs_of(self, event: Event) -> EventRuns fails Refusal {
   found
 }
 
+pub fn Meet.is_closed(self, event: Event) -> Bool { @closings.has(event) }
+
 pub spec fn Meet.find(self, number: RunNumber) -> Run? { @runs.row(number) }
 
 // Whether every other run, and all of its readings, are just as they were in `before`.
-pub spec fn Meet.differs_only_in(self, before: Meet, number: RunNumber) -> Bool {
+pub spec fn Meet.differs_only_in(self, before: Meet, number: RunNumber?) -> Bool {
   @readings.differs_only_in(before.readings, number) and every other: RunNumber {
-    other == number or identical(@find(other), before.find(other))
+    number == other or identical(@find(other), before.find(other))
   }
 }
 
@@ -102,6 +106,7 @@ pub fn Meet.arm(edit self, number: RunNumber, setup: Setup) fails Refusal {
 
   if number != @next_number() { fail :sequence }
   if @active_run() is not none { fail :busy }
+  if @is_closed(setup.event) { fail :closed }
   if @is_heat_taken(setup) { fail :duplicate }
   if @runs.size() >= max_runs { fail :full }
   @runs.insert(number, Run(setup))
@@ -271,6 +276,16 @@ pub fn Meet.void(edit self, number: RunNumber) fails Refusal {
   }
 
   @edit_run(number, run => run.void())
+}
+
+// R22
+pub fn Meet.close(edit self, event: Event, closing: Closing) fails Refusal {
+  event_runs = @runs_of(event)
+  if @closings.get(event) == closing { return }
+  if @is_closed(event) or not event_runs.all(((_, run)) => run.has_ended()) { fail :state }
+  if closing.version != events.version(event_runs) { fail :stale }
+  if event_runs.count(((_, run)) => run.phase is :final) != closing.count { fail :review }
+  @closings.insert(event, closing)
 }
 
 // A repeat leaves the run as it was, and then nothing is written to the disk.

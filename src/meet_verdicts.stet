@@ -11,6 +11,7 @@ pub spec fn Meet.verdict_on_arm(self, number: RunNumber, setup: Setup) -> Verdic
     some(_) => :refused(:conflict)
     none if number != @next_number() => :refused(:sequence)
     none if any other: RunNumber { @is_active(other) } => :refused(:busy)
+    none if @is_closed(setup.event) => :refused(:closed)
     none if any other: RunNumber { @holds_heat(other, setup) } => :refused(:duplicate)
     none if number > 5_000 => :refused(:full)
     none => :accepted
@@ -103,4 +104,43 @@ pub spec fn Meet.verdict_on_void(self, number: RunNumber) -> Verdict {
     some(run) if run.phase is :final => :refused(:state)
     some(_) => :accepted
   }
+}
+
+// R22
+pub spec fn Meet.verdict_on_close(self, event: Event, closing: Closing) -> Verdict {
+  match @closing(event) {
+    _ if not @has_event(event) => :refused(:no_event)
+    some(earlier) if earlier == closing => :repeat
+    some(_) => :refused(:state)
+    none if not @all_runs_have_ended(event) => :refused(:state)
+    none if closing.version != @event_version(event) => :refused(:stale)
+    none if closing.count != @final_runs(event) => :refused(:review)
+    none => :accepted
+  }
+}
+
+pub spec fn Meet.closing(self, event: Event) -> Closing? { @closings.row(event) }
+
+// R17
+pub spec fn Meet.has_event(self, event: Event) -> Bool {
+  any number: RunNumber { @find(number) is some(run) and run.setup.event == event }
+}
+
+spec fn Meet.all_runs_have_ended(self, event: Event) -> Bool {
+  every number: RunNumber {
+    if @find(number) is some(run) and run.setup.event == event { run.phase is :final | :void }
+  }
+}
+
+// R18
+pub spec fn Meet.event_version(self, event: Event) -> Int {
+  @runs.sum(run => if run.setup.event == event {
+    1 + run.version + Int(run.phase is :final | :void)
+  } else {
+    0
+  })
+}
+
+spec fn Meet.final_runs(self, event: Event) -> Int {
+  @runs.sum(run => Int(run.setup.event == event and run.phase is :final))
 }

@@ -14,8 +14,13 @@ data ModelRun {
 
 data Settled { ms: Int?, basis: Text, flag: Text }
 
-// `event_versions` is counted as requests come, and has each event that exists.
-pub type Model { runs: List<ModelRun> = [], event_versions: Map<Text, Int> = Map() }
+pub type Model {
+  runs: List<ModelRun> = [],
+  // These are counted as requests come. Each event that exists has one.
+  event_versions: Map<Text, Int> = Map(),
+  // The fields of each accepted CLOSE: event, version and count.
+  closes: List<List<Text>> = [],
+}
 
 pub Model is Equal
 
@@ -25,6 +30,14 @@ pub fn Model.run_count(self) -> Int { @runs.size }
 
 pub fn Model.version(self, number: Int) -> Int { @runs.get(number - 1)?.version() else 0 }
 
+pub fn Model.event_version(self, event: Int) -> Int { @event_versions.get("{event}") else 0 }
+
+pub fn Model.final_runs(self, event: Int) -> Int {
+  @runs.count(run => run.arm[1] == "{event}" and run.state == "FINAL")
+}
+
+fn Model.is_closed(self, event: Str) -> Bool { @closes.any(close => close[0] == event) }
+
 fn int(word: Str) -> Int { word.to_int() else panic("the request is well formed") }
 
 pub fn Model.ask(edit self, request: Str) -> Text {
@@ -32,6 +45,7 @@ pub fn Model.ask(edit self, request: Str) -> Text {
   verb = words[0]
   values = copy words[1..]
   if verb is "HEATS" | "STANDINGS" { return @ask_about_event(verb, values) }
+  if verb == "CLOSE" { return @ask_close(values) }
 
   at = (values.first()?.to_int() else 0) - 1
   before = copy @runs.get(at)
@@ -50,12 +64,28 @@ fn Model.ask_about_event(self, verb: Str, values: [Text]) -> Text {
   runs = @runs.filter(run => run.arm[1] == event)
   items = if verb == "HEATS" { heat_items(runs) } else { standings_items(runs) }
   from = int(values[1])
-  var reply = "OK {event} OPEN {version} {items.size}"
+  var reply =
+    "OK {event} {if @is_closed(event) { "CLOSED" } else { "OPEN" }} {version} {items.size}"
   for i, item in items {
     if from <= i + 1 < from + 25 { reply.add(" {item}") }
   }
 
   reply
+}
+
+fn Model.ask_close(edit self, values: List<Text>) -> Text {
+  event = copy values[0]
+  version = @event_versions.get(event) else return "ERR NOEVENT"
+  if @closes.has(values) { return "OK" }
+  if @is_closed(event) { return "ERR STATE" }
+  if @runs.any(run => run.arm[1] == event and run.state != "FINAL" and run.state != "VOID") {
+    return "ERR STATE"
+  }
+
+  if int(values[1]) != version { return "ERR STALE" }
+  if int(values[2]) != @final_runs(int(event)) { return "ERR REVIEW" }
+  @closes.push(values)
+  "OK"
 }
 
 fn heat_items(runs: [ModelRun]) -> List<Text> {
@@ -100,6 +130,7 @@ fn Model.ask_about_runs(edit self, verb: Str, values: List<Text>) -> Text {
 
     if number != @runs.size + 1 { return "ERR SEQUENCE" }
     if active is not none { return "ERR BUSY" }
+    if @is_closed(values[1]) { return "ERR CLOSED" }
     if @runs.any(run => run.state != "VOID" and run.arm[1..3] == values[1..3]) {
       return "ERR DUPLICATE"
     }

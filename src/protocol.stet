@@ -2,8 +2,8 @@
 must not panic
 
 import ./fields {
-  Event, Heat, ItemNumber, Lane, Lanes, RaceTime, Reading, Ruling, RunNumber, Setup, Source, Stamp,
-  Version,
+  Closing, Event, Heat, HeatCount, ItemNumber, Lane, Lanes, RaceTime, Reading, Ruling, RunNumber,
+  Setup, Source, Stamp, Version,
 }
 import ./refusal { Refusal }
 
@@ -21,13 +21,7 @@ pub type Command =
   | rule(RunNumber, Version, Lane, Ruling)
   | final(RunNumber, Version)
   | void(RunNumber)
-
-pub fn Command.run_number(self) -> RunNumber {
-  match self {
-    :arm(run, _) | :start(run, _) | :hit(run, _) | :stop(run, _) => run
-    :rule(run, _, _, _) | :final(run, _) | :void(run) => run
-  }
-}
+  | close(Event, Closing)
 
 pub type Query =
   | status
@@ -74,6 +68,7 @@ table Verb  | word: Str   | min_fields: Int {
   result    | "RESULT"    | 1
   heats     | "HEATS"     | 2
   standings | "STANDINGS" | 2
+  close     | "CLOSE"     | 3
 }
 
 fn parse_request(word: [u8], values: [[u8]]) -> Request fails Refusal {
@@ -112,6 +107,10 @@ fn parse_command(verb: Verb, values: [[u8]]) -> Command? {
     )
     (:final, [run, version]) => :final(try parse_run(run), try parse_version(version))
     (:void, [run]) => :void(try parse_run(run))
+    (:close, [event, version, count]) => :close(try parse_event(event), Closing {
+      version: try parse_version(version),
+      count: try HeatCount.of(try parse_number(count)),
+    })
     else => none
   }
 }

@@ -121,6 +121,8 @@ const samples: List<Text> = [
   "a HEATS 999 9999",
   "a STANDINGS 1 1",
   "a STANDINGS 999 9999",
+  "a CLOSE 1 0 1",
+  "a CLOSE 999 999999999 999",
   "0123456789abcdeZ STATUS\n",
 ]
 

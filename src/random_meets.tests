@@ -22,12 +22,20 @@ pub fn random_hit(edit rng: random.Rng, run: Int) -> Text {
   request
 }
 
+// Most of these have the event's current version and count.
+pub fn random_close(edit rng: random.Rng, model: Model) -> Text {
+  event = 1 + rng.below(2)
+  version = max(model.event_version(event) - rng.below(4) / 3, 0)
+  count = max(model.final_runs(event) + [-1, 0, 0, 0, 1][rng.below(5)], 1)
+  "CLOSE {event} {version} {count}"
+}
+
 // Most requests are for the latest run and its current version, so that runs get to every state.
 pub fn random_request(edit rng: random.Rng, model: Model) -> Text {
   latest = max(model.run_count(), 1)
   run = if rng.below(5) == 0 { 1 + rng.below(latest + 1) } else { latest }
   version = max(model.version(run) - rng.below(4) / 3, 0)
-  match rng.below(24) {
+  match rng.below(26) {
     0 | 1 => {
       lanes = one_of(edit rng, ["0,1,2", "0,1,2", "1"])
       "ARM {run + rng.below(2)} {1 + rng.below(2)} {1 + rng.below(3)} {lanes} 100"
@@ -40,6 +48,7 @@ pub fn random_request(edit rng: random.Rng, model: Model) -> Text {
       "RULE {run} {version} {rng.below(4)} {value}"
     }
     20..=22 => "FINAL {run} {version}"
+    23 | 24 => random_close(edit rng, model)
     else => "VOID {run}"
   }
 }

@@ -130,9 +130,9 @@ pub spec fn Readings.is_extension_of(
 }
 
 // Whether the rows of every other run are just as they were.
-pub spec fn Readings.differs_only_in(self, before: Readings, run: RunNumber) -> Bool {
+pub spec fn Readings.differs_only_in(self, before: Readings, run: RunNumber?) -> Bool {
   every key: (RunNumber, Lane, u8) {
-    key.0 == run or identical(@rows.row(key), before.rows.row(key))
+    run == key.0 or identical(@rows.row(key), before.rows.row(key))
   }
 }
 

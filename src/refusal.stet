@@ -9,6 +9,7 @@ pub table Refusal | word: Str {
   conflict        | "CONFLICT"
   sequence        | "SEQUENCE"
   busy            | "BUSY"
+  closed          | "CLOSED"
   duplicate       | "DUPLICATE"
   state           | "STATE"
   clock           | "CLOCK"

@@ -80,6 +80,7 @@ pub fn run_command(edit state: Meet, command: Command) -> Text fails Refusal {
     :rule(number, version, lane, ruling) => state.rule(number, version, lane, ruling)
     :final(number, version) => state.finalize(number, version)
     :void(number) => state.void(number)
+    :close(event, closing) => state.close(event, closing)
   }
 
   "OK"
@@ -104,15 +105,26 @@ pub fn reply_without_change(state: Meet, command: Command) -> Text? fails Refusa
   // allow(lost-edit): this is a dry run.
   reply = run_command(edit draft, command)
 
-  // Any change shows in the named run, since even a new reading raises its version.
-  number = command.run_number()
-  if draft.get(number) == state.get(number) { reply } else { none }
+  // Any change shows in the named run or event, since even a new reading raises its run's version.
+  is_repeat = match command {
+    :arm(number, _)
+      | :start(number, _)
+      | :hit(number, _)
+      | :stop(number, _)
+      | :rule(number, _, _, _)
+      | :final(number, _)
+      | :void(number) => draft.get(number) == state.get(number)
+    :close(event, _) => draft.is_closed(event) == state.is_closed(event)
+  }
+
+  if is_repeat { reply } else { none }
 }
 
-spec fn named_run(command: Command) -> RunNumber {
+spec fn named_run(command: Command) -> RunNumber? {
   match command {
     :arm(number, _) | :start(number, _) | :hit(number, _) | :stop(number, _) => number
     :rule(number, _, _, _) | :final(number, _) | :void(number) => number
+    :close(_, _) => none
   }
 }
 
@@ -125,16 +137,18 @@ spec fn verdict(state: Meet, command: Command) -> Verdict {
     :rule(number, version, lane, ruling) => state.verdict_on_rule(number, version, lane, ruling)
     :final(number, version) => state.verdict_on_final(number, version)
     :void(number) => state.verdict_on_void(number)
+    :close(event, closing) => state.verdict_on_close(event, closing)
   }
 }
 
 // The phase and the version that an accepted command leaves its run with (R12).
 spec fn moves_as_asked(before: Meet, after: Meet, command: Command) -> Bool {
-  now = after.find(named_run(command)) else return false
-  was = before.find(named_run(command)) else return now.phase is :armed and now.version == 0
+  named = named_run(command) else return true
+  now = after.find(named) else return false
+  was = before.find(named) else return now.phase is :armed and now.version == 0
   rise = now.version - was.version
   match command {
-    :arm(_, _) => false
+    :arm(_, _) | :close(_, _) => false
     :start(_, _) => now.phase is :running and rise == 1
     :hit(number, given) =>
       now.phase == was.phase and rise == before.readings.new_ones(number, given).size
@@ -145,7 +159,8 @@ spec fn moves_as_asked(before: Meet, after: Meet, command: Command) -> Bool {
 }
 
 spec fn is_carried_out(state: Meet, command: Command) -> Bool {
-  state.find(named_run(command)) is some(run) and match command {
+  if command is :close(event, closing) { return state.closing(event) == closing }
+  named_run(command) is some(named) and state.find(named) is some(run) and match command {
     :arm(_, setup) => run.setup == setup
     :start(_, stamp) => run.start_stamp == stamp
     :hit(number, given) => every reading in given { state.readings.has(number, reading) }
@@ -153,6 +168,7 @@ spec fn is_carried_out(state: Meet, command: Command) -> Bool {
     :rule(_, _, lane, ruling) => run.ruling(lane) == ruling
     :final(_, version) => run.phase is :final and run.version == version
     :void(_) => run.phase is :void
+    :close(_, _) => false
   }
 }
 
@@ -212,7 +228,7 @@ fn format_heats(state: Meet, event: Event, from: ItemNumber) -> Text fails Refus
   version = events.version(event_runs)
   heats = events.latest_runs(event_runs)
   items = page(heats, from).map(((number, run)) => "{run.setup.heat}:{number}:{run.phase.word}")
-  format_page(event, version, heats.size, items)
+  format_page(state, event, version, heats.size, items)
 }
 
 fn format_standings(state: Meet, event: Event, from: ItemNumber) -> Text fails Refusal {
@@ -222,7 +238,7 @@ fn format_standings(state: Meet, event: Event, from: ItemNumber) -> Text fails R
     "{swim.heat}:{format_entry(Entry { ..swim.entry, place: standings.place(swim, swims) })}"
   })
 
-  format_page(event, events.version(event_runs), swims.size, items)
+  format_page(state, event, events.version(event_runs), swims.size, items)
 }
 
 // R21
@@ -230,8 +246,9 @@ fn page<T>(items: [T], from: ItemNumber) -> [T] {
   if from > items.size { items[..0] } else { items[from - 1..].first_items(page_size) }
 }
 
-fn format_page(event: Event, version: Int, total: Size, items: [Text]) -> Text {
-  (["{event} OPEN {version} {total}"] + items).join(" ")
+fn format_page(state: Meet, event: Event, version: Int, total: Size, items: [Text]) -> Text {
+  word = if state.is_closed(event) { "CLOSED" } else { "OPEN" }
+  (["{event} {word} {version} {total}"] + items).join(" ")
 }
 
 fn format_entry(entry: Entry) -> Text {

@@ -10,7 +10,7 @@ test "every reply and result agrees with the model" (seed: u64) {
     request = if is_repeat { sent[rng.below(sent.size)] } else { random_request(edit rng, model) }
     sent.push(request)
 
-    named_run = request.words().get(1) else panic("each of these requests names a run")
+    named_run = request.words().get(1) else panic("each of these requests names a run or an event")
     page = "{1 + rng.below(2)} {1 + rng.below(3)}"
     for each in [request, "RESULT {named_run}", "STATUS", "HEATS {page}", "STANDINGS {page}"] {
       expect "{each} => {ask(edit state, each)}" == "{each} => {model.ask(each)}"

@@ -22,6 +22,7 @@ pub fn spell(request: Request) -> Text {
     :command(:rule(run, version, lane, value)) => "RULE {run} {version} {lane} {spell_value(value)}"
     :command(:final(run, version)) => "FINAL {run} {version}"
     :command(:void(run)) => "VOID {run}"
+    :command(:close(event, closing)) => "CLOSE {event} {closing.version} {closing.count}"
   }
 }
 
@@ -75,6 +76,7 @@ fn field_names(verb: Str) -> List<Text>? {
     "FINAL" => ["run", "version"]
     "VOID" | "RESULT" => ["run"]
     "HEATS" | "STANDINGS" => ["event", "from"]
+    "CLOSE" => ["event", "version", "count"]
     "STATUS" => []
     else => none
   }
@@ -83,7 +85,7 @@ fn field_names(verb: Str) -> List<Text>? {
 fn is_field(name: Str, text: Str) -> Bool {
   match name {
     "run" => is_number(text, 1, 999_999)
-    "event" | "heat" => is_number(text, 1, 999)
+    "event" | "heat" | "count" => is_number(text, 1, 999)
     "from" => is_number(text, 1, 9_999)
     "lane" => is_number(text, 0, 9)
     "lanes" => {
