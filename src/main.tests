@@ -296,3 +296,57 @@ test "P7: no crowd of callers changes a final result" {
     expect send("r RESULT 1") == "r OK 1 7 1 FINAL 3 1:5.00:PAD:1:OK\n"
   })
 }
+
+// Leaves event 7 ready to close, at version 5 with one final run.
+fn sign_a_heat() {
+  swim_a_heat()
+  expect send("f FINAL 1 3") == "f OK\n"
+}
+
+test "whatever fails, an event whose CLOSE got OK stays closed" {
+  scenarios.run(main, () => {
+    sign_a_heat()
+    reply = simulate(() => send("c CLOSE 7 5 1"))
+    expect reply == "c OK\n" or reply == ""
+
+    closed = "r OK 7 CLOSED 5 1 1:1:5.00:PAD:1:OK\n"
+    found = send("r STANDINGS 7 1")
+    expect found == closed or (found == "r OK 7 OPEN 5 1 1:1:5.00:PAD:1:OK\n" and reply == "")
+
+    expect send("again CLOSE 7 5 1") == "again OK\n"
+    power_loss()
+    start([])
+    expect send("r STANDINGS 7 1") == closed
+    expect send("a ARM 2 7 2 1 1000") == "a ERR CLOSED\n"
+  })
+}
+
+test "CLOSE needs the disk, but its repeat and its refusals don't" {
+  scenarios.run(main, () => {
+    sign_a_heat()
+    set_disk_fault(:full)
+    expect send("a CLOSE 7 5 1") == ""
+    expect send("b CLOSE 7 4 1") == "b ERR STALE\n"
+    set_disk_fault(:ok)
+    expect send("c CLOSE 7 5 1") == "c OK\n"
+
+    set_disk_fault(:error)
+    expect send("d ARM 2 8 1 1 1000") == ""
+    expect send("e CLOSE 7 5 1") == "e OK\n"
+    expect send("f ARM 2 7 2 1 1000") == "f ERR CLOSED\n"
+  })
+}
+
+test "P9: when a new heat races the referee's CLOSE, just one of them is accepted" {
+  scenarios.run(main, () => {
+    sign_a_heat()
+    replies = send_together(["c CLOSE 7 5 1", "a ARM 2 7 2 1 1000"])
+    if replies[0] == "c OK\n" {
+      expect replies[1] == "a ERR CLOSED\n"
+      expect send("r HEATS 7 1") == "r OK 7 CLOSED 5 1 1:1:FINAL\n"
+    } else {
+      expect replies == ["c ERR STATE\n", "a OK\n"]
+      expect send("r HEATS 7 1") == "r OK 7 OPEN 6 2 1:1:FINAL 2:2:ARMED\n"
+    }
+  })
+}

@@ -202,6 +202,10 @@ fn broken_rule(make_edit: fn(edit Meet) fails Refusal) -> Text {
     ARM 4 7 4 1 50 => OK
     """)
 
+  rule_broken_in(before, make_edit)
+}
+
+fn rule_broken_in(before: Meet, make_edit: fn(edit Meet) fails Refusal) -> Text {
   var after = copy before, tx = saved_state.fake_tx("", Moment.epoch())
   make_edit(edit after)
   saved_state.run_rules(before, after, edit tx)
@@ -258,4 +262,31 @@ test "the store refuses to sign a result with a lane to check, or one that nobod
     state.rule(3, 3, 2, :disqualified)
     state.finalize(3, 4)
   }) == rule
+}
+
+test "the store refuses to reopen a closed event, or to change its runs" {
+  var closed = Meet()
+  play(edit closed, """
+    ARM 1 7 1 1 50 => OK
+    START 1 100 => OK
+    HIT 1 1:P:190 => OK 1
+    STOP 1 200 => OK
+    FINAL 1 3 => OK
+    ARM 2 7 2 1 50 => OK
+    VOID 2 => OK
+    CLOSE 7 7 1 => OK
+    """)
+
+  setup = Setup { event: 7, heat: 3, lanes: [1], min_time: 50 }
+  expect rule_broken_in(closed, state => state.arm(3, Setup { ..setup, event: 8 })) == "none"
+
+  stays = "a closed event stays closed"
+  expect rule_broken_in(closed, state => state.closings.remove(7)) == stays
+  expect rule_broken_in(closed, state => state.closings.put(7, Closing { version: 7, count: 2 }))
+    == stays
+
+  stands = "a closed event's runs never change"
+  expect rule_broken_in(closed, state => state.runs.put(3, Run(setup))) == stands
+  expect rule_broken_in(closed, state => state.edit_run(2, run => run.count_new_readings(1)))
+    == stands
 }

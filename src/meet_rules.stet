@@ -39,6 +39,18 @@ pub Meet is saved_state.Stored {
       tx.keeps_rule("a run becomes final only once it's ready to sign", finals_were_ready)
     proved require kept_review
 
+    // Together, these keep a closed event's standings as they are (P9).
+    closings_stand = after.closings.all_old_rows(before.closings, _ => false)
+    kept_closings = tx.keeps_rule("a closed event stays closed", closings_stand)
+    proved require kept_closings
+
+    closed_runs_stand = after.runs.all_changes(before.runs, (_, _, now) => {
+      run = now else return true
+      not after.is_closed(run.setup.event)
+    })
+
+    tx.guard_rule("a closed event's runs never change", closed_runs_stand)
+
     // The rest is proved for every change, and doesn't run.
     if not tx.skips_proof {
       proof same_inputs_give_same_results(before, after)

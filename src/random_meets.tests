@@ -22,6 +22,34 @@ pub fn random_hit(edit rng: random.Rng, run: Int) -> Text {
   request
 }
 
+// Returns the requests that swim a new run of the event, in which ties are common. The run is left
+// stopped, voided or signed.
+pub fn random_heat(edit rng: random.Rng, run: Int, event: Int) -> List<Text> {
+  var requests: List<Text> = [
+    "ARM {run} {event} {1 + rng.below(12)} 0,1,2,3,4,5,6,7,8,9 100",
+    "START {run} {run * 1_000}",
+    "STOP {run} {run * 1_000 + 999}",
+  ]
+
+  for lane in 0..10 {
+    requests.push(
+      if rng.below(5) == 0 {
+        "RULE {run} {2 + lane} {lane} {one_of(edit rng, ["105", "DQ"])}"
+      } else {
+        "HIT {run} {lane}:P:{run * 1_000 + 100 + rng.below(80)}"
+      }
+    )
+  }
+
+  match rng.below(20) {
+    0 => {}
+    1..=4 => requests.push("VOID {run}")
+    else => requests.push("FINAL {run} 12")
+  }
+
+  requests
+}
+
 // Most of these have the event's current version and count.
 pub fn random_close(edit rng: random.Rng, model: Model) -> Text {
   event = 1 + rng.below(2)

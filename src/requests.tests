@@ -1,7 +1,7 @@
 import random
 import ./helpers { ask }
 import ./model { Model }
-import ./random_meets { random_hit, random_request }
+import ./random_meets { random_close, random_heat, random_hit, random_request }
 
 test "every reply and result agrees with the model" (seed: u64) {
   var rng = random.new(seed), state = Meet(), model = Model(), sent = List<Text>()
@@ -19,6 +19,25 @@ test "every reply and result agrees with the model" (seed: u64) {
 
   for run in 1..=model.run_count() {
     expect ask(edit state, "RESULT {run}") == model.ask("RESULT {run}")
+  }
+}
+
+test "events of several pages agree with the model, before and after they're closed" (seed: u64) {
+  set_time_limit(120s)
+  var rng = random.new(seed), state = Meet(), model = Model()
+  for round in 0..10 {
+    event = if rng.below(4) == 0 { 2 } else { 1 }
+    var requests = random_heat(edit rng, model.run_count() + 1, event)
+    requests.push("STANDINGS {event} {1 + rng.below(10 * round + 12)}")
+    requests.push("HEATS {event} {1 + rng.below(3)}")
+    for each in requests {
+      expect "{each} => {ask(edit state, each)}" == "{each} => {model.ask(each)}"
+    }
+
+    if round >= 5 {
+      close = random_close(edit rng, model)
+      expect "{close} => {ask(edit state, close)}" == "{close} => {model.ask(close)}"
+    }
   }
 }
 
