@@ -6,8 +6,18 @@ import ./runs { Run }
 // One event's runs, void ones included, in the order that they were armed.
 pub type EventRuns = List<(RunNumber, Run)>
 
-// R18
-pub fn version(event_runs: EventRuns) -> Int { event_runs.sum(((_, run)) => share_of_version(run)) }
+// What R18 has counted for a run so far.
+pub spec fn changes_to(run: Run?) -> Int {
+  armed = run else return 0
+  armed.version + if armed.phase is :final | :void { 2 } else { 1 }
+}
+
+// R18. A run's version has no limit, so the sum is wider.
+pub fn version(event_runs: EventRuns) -> i128 {
+  claim result == event_runs.sum(((_, run)) => changes_to(run))
+
+  event_runs.sum(((_, run)) => i128(share_of_version(run)))
+}
 
 // One for the run's ARM, one for its FINAL or VOID, of which it can't have both, and its own
 // version.

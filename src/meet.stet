@@ -1,5 +1,5 @@
 // The meet's stored state, and the requests that change it.
-part meet_rules, meet_verdicts
+part meet_events, meet_rules, meet_verdicts
 
 import server/saved_state
 import server/store
@@ -45,7 +45,21 @@ pub fn Meet.get(self, number: RunNumber) -> Run? { @runs.get(number) }
 
 // R17
 pub fn Meet.runs_of(self, event: Event) -> EventRuns fails Refusal {
-  found = @runs.all().to_list().filter(((_, run)) => run.setup.event == event)
+  claim if @event_runs(event).is_empty() {
+    fails :no_event
+  } else {
+    succeeds and identical(result, @event_runs(event))
+  }
+
+  claim if @is_valid() { succeeds == @has_event(event) }
+
+  var found: EventRuns = []
+  for number in 1..max_runs + 1 {
+    invariant identical(found, @runs_below(event, number))
+
+    if @runs.get(number) is some(run) and run.setup.event == event { found.push((number, run)) }
+  }
+
   if found.is_empty() { fail :no_event }
   found
 }
@@ -280,6 +294,18 @@ pub fn Meet.void(edit self, number: RunNumber) fails Refusal {
 
 // R22
 pub fn Meet.close(edit self, event: Event, closing: Closing) fails Refusal {
+  claim if fails { identical(self, old self) }
+  claim identical(@runs, old @runs) and identical(@readings, old @readings)
+  claim @closings.differs_only_at(old @closings, event)
+  claim if succeeds { @closing(event) == closing }
+  claim if (old self).closing(event) is not none { identical(self, old self) }
+  claim if (old self).is_valid() {
+    match (old self).verdict_on_close(event, closing) {
+      :repeat | :accepted => succeeds
+      :refused(reason) => fails refusal and refusal == reason
+    }
+  }
+
   event_runs = @runs_of(event)
   if @closings.get(event) == closing { return }
   if @is_closed(event) or not event_runs.all(((_, run)) => run.has_ended()) { fail :state }

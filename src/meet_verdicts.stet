@@ -118,29 +118,3 @@ pub spec fn Meet.verdict_on_close(self, event: Event, closing: Closing) -> Verdi
     none => :accepted
   }
 }
-
-pub spec fn Meet.closing(self, event: Event) -> Closing? { @closings.row(event) }
-
-// R17
-pub spec fn Meet.has_event(self, event: Event) -> Bool {
-  any number: RunNumber { @find(number) is some(run) and run.setup.event == event }
-}
-
-spec fn Meet.all_runs_have_ended(self, event: Event) -> Bool {
-  every number: RunNumber {
-    if @find(number) is some(run) and run.setup.event == event { run.phase is :final | :void }
-  }
-}
-
-// R18
-pub spec fn Meet.event_version(self, event: Event) -> Int {
-  @runs.sum(run => if run.setup.event == event {
-    1 + run.version + Int(run.phase is :final | :void)
-  } else {
-    0
-  })
-}
-
-spec fn Meet.final_runs(self, event: Event) -> Int {
-  @runs.sum(run => Int(run.setup.event == event and run.phase is :final))
-}

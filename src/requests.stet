@@ -246,7 +246,7 @@ fn page<T>(items: [T], from: ItemNumber) -> [T] {
   if from > items.size { items[..0] } else { items[from - 1..].first_items(page_size) }
 }
 
-fn format_page(state: Meet, event: Event, version: Int, total: Size, items: [Text]) -> Text {
+fn format_page(state: Meet, event: Event, version: i128, total: Size, items: [Text]) -> Text {
   word = if state.is_closed(event) { "CLOSED" } else { "OPEN" }
   (["{event} {word} {version} {total}"] + items).join(" ")
 }
