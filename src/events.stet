@@ -25,6 +25,18 @@ fn share_of_version(run: Run) -> Int { 1 + Int(run.has_ended()) + run.version }
 
 // R19. Returns the latest run of each heat, by ascending heat.
 pub fn latest_runs(take event_runs: EventRuns) -> EventRuns {
+  claim every j in 0..result.size {
+    every i in 0..j { result[i].1.setup.heat < result[j].1.setup.heat }
+  }
+
+  claim every item in result {
+    any given in old event_runs { identical(item, given) }
+  }
+
+  claim every (number, run) in old event_runs {
+    any item in result { item.1.setup.heat == run.setup.heat and item.0 >= number }
+  }
+
   var latest = event_runs
   latest.sort_by(((number, run)) => (run.setup.heat, -number))
   latest.dedup_by(((_, run)) => run.setup.heat)

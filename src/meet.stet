@@ -9,6 +9,7 @@ import ./readings { Readings }
 import ./refusal { Refusal }
 import ./results
 import ./runs { Run }
+import ./standings
 
 const max_runs = 5_000
 
@@ -52,6 +53,15 @@ pub fn Meet.runs_of(self, event: Event) -> EventRuns fails Refusal {
   }
 
   claim if @is_valid() { succeeds == @has_event(event) }
+
+  // They're all of its runs, each once, and just one for each heat isn't void.
+  claim if @is_valid() and succeeds {
+    standings.swims_each_heat_once(result) and every number: RunNumber {
+      if @run_in(event, number) is some(run) {
+        any item in result { identical(item, (number, run)) }
+      }
+    }
+  }
 
   var found: EventRuns = []
   for number in 1..max_runs + 1 {

@@ -5,7 +5,8 @@ import ./meet { Meet, Verdict }
 import ./protocol { Command, Query }
 import ./refusal { Refusal }
 import ./results { Entry }
-import ./standings
+import ./runs { Run }
+import ./standings { Swim }
 
 const page_size = 25
 
@@ -190,7 +191,9 @@ pub fn run_query(state: Meet, query: Query) -> Text fails Refusal {
       none => fails :no_run
       some(_) => succeeds and result == "OK " + format_result(state, number)
     }
-    :heats(_, _) | :standings(_, _) => succeeds or fails :no_event
+    :heats(event, _) | :standings(event, _) if state.event_runs(event).is_empty() => fails :no_event
+    :heats(event, from) => succeeds and result == "OK " + format_heats(state, event, from)
+    :standings(event, from) => succeeds and result == "OK " + format_standings(state, event, from)
   }
 
   match query {
@@ -224,31 +227,73 @@ fn format_result(state: Meet, number: RunNumber) -> Text fails Refusal {
 }
 
 fn format_heats(state: Meet, event: Event, from: ItemNumber) -> Text fails Refusal {
+  claim if state.is_valid() {
+    if state.has_event(event) { succeeds } else { fails :no_event }
+  }
+
+  claim if succeeds {
+    heats = events.latest_runs(state.runs_of(event))
+    items = page(heats, from).map(((number, run)) => format_heat(number, run))
+    is_page(result, state, event, heats.size, items)
+  }
+
   event_runs = state.runs_of(event)
   version = events.version(event_runs)
   heats = events.latest_runs(event_runs)
-  items = page(heats, from).map(((number, run)) => "{run.setup.heat}:{number}:{run.phase.word}")
+  items = page(heats, from).map(((number, run)) => format_heat(number, run))
   format_page(state, event, version, heats.size, items)
 }
 
+fn format_heat(number: RunNumber, run: Run) -> Text { "{run.setup.heat}:{number}:{run.phase.word}" }
+
 fn format_standings(state: Meet, event: Event, from: ItemNumber) -> Text fails Refusal {
+  claim if state.is_valid() {
+    if state.has_event(event) { succeeds } else { fails :no_event }
+  }
+
+  // A page is cut from the whole event's standings, and its places are counted over all of them.
+  claim if succeeds {
+    swims = standings.rank(state.runs_of(event), state.readings)
+    items = page(swims, from).map(swim => format_swim(swim, standings.place(swim, swims)))
+    is_page(result, state, event, swims.size, items)
+  }
+
   event_runs = state.runs_of(event)
   swims = standings.rank(event_runs, state.readings)
-  items = page(swims, from).map(swim => {
-    "{swim.heat}:{format_entry(Entry { ..swim.entry, place: standings.place(swim, swims) })}"
-  })
-
+  items = page(swims, from).map(swim => format_swim(swim, standings.place(swim, swims)))
   format_page(state, event, events.version(event_runs), swims.size, items)
+}
+
+fn format_swim(swim: Swim, place: Int?) -> Text {
+  claim result == signed_decimal(swim.heat) + ":" + format_entry(Entry { ..swim.entry, place })
+
+  "{swim.heat}:{format_entry(Entry { ..swim.entry, place })}"
+}
+
+// The version that the referee reads is that of the event whose items follow it.
+spec fn is_page(reply: [u8], state: Meet, event: Event, total: Int, items: [Text]) -> Bool {
+  word = if state.closing(event) is none { "OPEN" } else { "CLOSED" }
+  head = [
+    signed_decimal(event),
+    word,
+    signed_decimal(state.event_version(event)),
+    signed_decimal(total),
+  ].join(" ")
+  reply == if items.is_empty() { head } else { head + " " + items.join(" ") }
 }
 
 // R21
 fn page<T>(items: [T], from: ItemNumber) -> [T] {
+  claim result.size == (items.size - from + 1).clamp(0, 25)
+  claim every i, item in result { identical(item, items[from - 1 + i]) }
+
   if from > items.size { items[..0] } else { items[from - 1..].first_items(page_size) }
 }
 
 fn format_page(state: Meet, event: Event, version: i128, total: Size, items: [Text]) -> Text {
   word = if state.is_closed(event) { "CLOSED" } else { "OPEN" }
-  (["{event} {word} {version} {total}"] + items).join(" ")
+  head = "{event} {word} {version} {total}"
+  if items.is_empty() { head } else { "{head} {items.join(" ")}" }
 }
 
 fn format_entry(entry: Entry) -> Text {
