@@ -56,6 +56,7 @@ pub Meet is saved_state.Stored {
       proof same_inputs_give_same_results(before, after)
       proved require after.keeps_results_of(before)
       proved require if before.is_valid() { after.is_valid() }
+      proved require if before.is_valid() { closed_runs_stand and after.keeps_events_of(before) }
     }
   }
 }
@@ -110,6 +111,7 @@ pub spec fn Meet.is_valid(self) -> Bool {
     and @heats_are_swum_once()
     and @readings.is_valid()
     and @readings_have_their_lanes()
+    and @closed_events_have_ended()
 }
 
 pub proof fn new_meet_is_valid() { claim Meet().is_valid() }
@@ -151,6 +153,15 @@ spec fn Meet.readings_have_their_lanes(self) -> Bool {
   every number: RunNumber, reading: Reading {
     if @readings.has(number, reading) {
       @runs.row(number) is some(run) and run.setup.lanes.has(reading.lane)
+    }
+  }
+}
+
+// R22
+spec fn Meet.closed_events_have_ended(self) -> Bool {
+  every number: RunNumber {
+    if @runs.row(number) is some(run) and @closing(run.setup.event) is not none {
+      run.phase is :final | :void
     }
   }
 }

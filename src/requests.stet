@@ -73,6 +73,37 @@ pub fn run_command(edit state: Meet, command: Command) -> Text fails Refusal {
         == ((old state).find(number)?.ruling(lane) else :auto)
   }
 
+  // R18. Each change to a run counts towards its event's version, and nothing else does.
+  claim if (old state).is_valid() {
+    every number: RunNumber {
+      (was, now) = ((old state).find(number), state.find(number))
+      rise = events.changes_to(now) - events.changes_to(was)
+      if named_run(command) == number and verdict(old state, command) is :accepted {
+        rise > 0
+          and rise
+            == Int(command is :arm(_, _) | :final(_, _) | :void(_))
+              + (now?.version else 0)
+              - (was?.version else 0)
+      } else {
+        identical(now, was)
+      }
+    }
+  }
+
+  // R22. An event is closed only by a CLOSE that gives its version and its number of final runs,
+  // when none of its runs can change any more. Nothing opens it again.
+  claim if (old state).is_valid() {
+    every event: Event {
+      state.closing(event) == (old state).closing(event)
+        or (command is :close(named, closing)
+          and named == event
+          and (old state).closing(event) is none
+          and (old state).all_runs_have_ended(event)
+          and closing.version == (old state).event_version(event)
+          and closing.count == (old state).final_runs(event))
+    }
+  }
+
   match command {
     :arm(number, setup) => state.arm(number, setup)
     :start(number, stamp) => state.start(number, stamp)

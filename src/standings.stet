@@ -106,3 +106,19 @@ pub proof fn places_follow_times(swims: [Swim], a: Swim, b: Swim) {
       and (mine == theirs) == (my_place == their_place)
   }
 }
+
+// The standings depend on the readings only through the entries that RESULT shows.
+pub proof fn same_entries_give_same_standings(event_runs: EventRuns, a: Readings, b: Readings) {
+  require every (number, run) in event_runs {
+    run.phase is :void or results.entries(number, run, a) == results.entries(number, run, b)
+  }
+
+  claim rank(event_runs, a) == rank(event_runs, b)
+
+  flat_map_same(
+    event_runs,
+    ((number, run)) => swims_in(number, run, a),
+    event_runs,
+    ((number, run)) => swims_in(number, run, b),
+  )
+}
