@@ -183,6 +183,22 @@ test "a run whose version has passed 999999999 can only be voided" {
     """)
 }
 
+test "an event whose version has passed 999999999 can be read, but not closed" {
+  var state = Meet()
+  for request in ["ARM 1 7 1 1 50", "START 1 100", "STOP 1 200"] {
+    expect ask(edit state, request) == "OK"
+  }
+
+  state.edit_run(1, run => run.count_new_readings(999_999_995))
+  play(edit state, """
+    RULE 1 999999997 1 DQ => OK
+    FINAL 1 999999998 => OK
+    STANDINGS 7 1 => OK 7 OPEN 1000000000 1 1:1:-:DQ:-:OK
+    CLOSE 7 999999999 1 => ERR STALE
+    CLOSE 7 1000000000 1 => ERR MALFORMED
+    """)
+}
+
 // Returns the first of the store's rules that this edit breaks, or "none". Run 1 is final, run 2 is
 // void, run 3 is stopped with a lane to check, and run 4 is armed.
 fn broken_rule(make_edit: fn(edit Meet) fails Refusal) -> Text {

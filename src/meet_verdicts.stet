@@ -11,7 +11,7 @@ pub spec fn Meet.verdict_on_arm(self, number: RunNumber, setup: Setup) -> Verdic
     some(_) => :refused(:conflict)
     none if number != @next_number() => :refused(:sequence)
     none if any other: RunNumber { @is_active(other) } => :refused(:busy)
-    none if @is_closed(setup.event) => :refused(:closed)
+    none if @closing(setup.event) is not none => :refused(:closed)
     none if any other: RunNumber { @holds_heat(other, setup) } => :refused(:duplicate)
     none if number > 5_000 => :refused(:full)
     none => :accepted

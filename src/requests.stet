@@ -275,7 +275,12 @@ fn format_heats(state: Meet, event: Event, from: ItemNumber) -> Text fails Refus
   format_page(state, event, version, heats.size, items)
 }
 
-fn format_heat(number: RunNumber, run: Run) -> Text { "{run.setup.heat}:{number}:{run.phase.word}" }
+fn format_heat(number: RunNumber, run: Run) -> Text {
+  claim result
+    == signed_decimal(run.setup.heat) + ":" + signed_decimal(number) + ":" + run.phase.word
+
+  "{run.setup.heat}:{number}:{run.phase.word}"
+}
 
 fn format_standings(state: Meet, event: Event, from: ItemNumber) -> Text fails Refusal {
   claim if state.is_valid() {
