@@ -25,6 +25,7 @@ None.
   answered, from what was last saved.
 - With PORT=0, the log doesn't say which port the system picked.
 - An event whose runs are all void can't be closed, since `count` is at least 1.
+- Once an event has been closed, a server from before CLOSE refuses to start on that folder.
 - Stet's runtime looks up the machine's memory limit, and reads variables of its own, whose names
   begin with STET_.
 - Requests are answered in the order that they arrive.

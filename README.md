@@ -1,8 +1,9 @@
 # Lane timing server
 
 A UDP server for the timing crew at a swim meet. It arms heats, gathers touchpad and backup button
-readings, and settles each lane's time and place. Requests may be lost, repeated or reordered, and a
-late reading still counts for its own heat. SPEC.md has the protocol, and NOTES.md the open questions.
+readings, settles each lane's time and place, and ranks each event across its heats. Requests may be
+lost, repeated or reordered, and a late reading still counts for its own heat. SPEC.md has the
+protocol, and NOTES.md the rules that must always hold.
 
 ## Running it
 
@@ -20,7 +21,14 @@ a heat, run this in bash:
     ask d STOP 1 140000
     ask e RESULT 1
 
-The last reply is `e OK 1 7 1 STOPPED 5 1:30.12:PAD:1:OK 2:30.12:MEAN:1:OK`.
+The last reply is `e OK 1 7 1 STOPPED 5 1:30.12:PAD:1:OK 2:30.12:MEAN:1:OK`. To sign that
+result, read the event's standings and close it:
+
+    ask f FINAL 1 5
+    ask g STANDINGS 7 1
+    ask h CLOSE 7 7 1
+
+The standings are `g OK 7 OPEN 7 2 1:1:30.12:PAD:1:OK 1:2:30.12:MEAN:1:OK`, at version 7.
 
 ## What's proved
 **Results** (src/timing.stet and src/results.stet)
@@ -38,10 +46,25 @@ The last reply is `e OK 1 7 1 STOPPED 5 1:30.12:PAD:1:OK 2:30.12:MEAN:1:OK`.
 - RESULT prints those entries beside that run's state and version, and STATUS prints the next number
   and the active run. Nothing that's stored can make either panic.
 
+**Events** (src/events.stet, src/standings.stet and src/meet_events.stet)
+- **Standings (P8).** They have each lane of the event's STOPPED and FINAL runs exactly once, with the
+  time, basis and flag that RESULT shows, and nothing else. They go by time, heat and lane, with no
+  time last. A place is one plus the number of smaller times in the whole event, so nobody is placed
+  behind a slower swimmer and equal times share a place.
+- HEATS has each of the event's heats once, in ascending order, with its latest run.
+- A page holds the 25 items from `from` on, or as many as remain, beside the event's state, version
+  and total. NOEVENT is given just when the event has no run. Nothing that's stored can make a page
+  panic.
+- An event's version is the sum of what R18 counts for each of its runs. It never falls, and until it
+  rises the event's heats and standings stay the same, so pages at one version come from one list.
+- **Closing (P9).** An event is closed only by a CLOSE that gives its version and its number of FINAL
+  runs, when all of its runs are FINAL or VOID. It then stays closed, and its version, heats and
+  standings never change.
+
 **Commands** (src/meet.stet and src/requests.stet)
-- Each of the seven commands is taken for a repeat, refused or accepted just as R3 to R6, R10, R13,
-  R14 and R16 say, with the checks in their order. So a valid one is never refused.
-- An accepted command leaves its run in just the state that the spec gives, and a copy that follows
+- Each of the eight commands is taken for a repeat, refused or accepted just as R3 to R6, R10, R13,
+  R14, R16 and R22 say, with the checks in their order. So a valid one is never refused.
+- An accepted command leaves its run or event in just the state that the spec gives, and a copy that follows
   it at once is a repeat.
 - A refusal changes nothing, and no command changes a run that it doesn't name. An OK means that the
   meet holds what was asked for.
@@ -54,7 +77,8 @@ The last reply is `e OK 1 7 1 STOPPED 5 1:30.12:PAD:1:OK 2:30.12:MEAN:1:OK`.
 - A command that has changed the meet never changes it again, however late a copy of it arrives.
 
 **The meet, after any number of changes** (src/meet_rules.stet)
-- At most one run is active (R2), and a heat has only one run that isn't VOID (R3).
+- At most one run is active (R2), and a heat has only one run that isn't VOID (R3). A closed
+  event's runs are all FINAL or VOID.
 - Runs are numbered from 1 with no gaps, and there are at most 5,000.
 - The meet's total is the number of readings that it holds. That's at most 1,000,000, and at most
   200 for one source in one lane of one run. Each reading belongs to a lane of a run that exists.
@@ -79,7 +103,8 @@ The last reply is `e OK 1 7 1 STOPPED 5 1:30.12:PAD:1:OK 2:30.12:MEAN:1:OK`.
 - They're about commands that finish. That no command panics is only tested. A panic ends just that
   request, which gets no reply.
 - The first three lines about the meet are proved of a new meet and of every change to it. They
-  aren't checked when a folder is opened, and the proofs about STATUS and the commands rely on them.
+  aren't checked when a folder is opened, and the proofs about STATUS, events and the commands rely
+  on them.
 
 ## What's also checked at run time
 Before the store saves a change, it checks these rules, which are proved as well:
@@ -87,6 +112,7 @@ Before the store saves a change, it checks these rules, which are proved as well
 - A run's readings, stamps and rulings change only if its version rises.
 - A run is never removed, goes through its states in order, and keeps its setup and stamps.
 - A run becomes FINAL only from STOPPED, at the same version, with no lane flagged CHECK.
+- A closed event stays closed, gets no new run, and its runs don't change.
 
 A run that's read from the disk has to have the stamps that its state needs.
 
@@ -104,3 +130,6 @@ A run that's read from the disk has to have the stamps that its state needs.
 - Two full meets on the built server, each of 5,000 runs and a million readings. One packs them into
   a few runs (test/full_meet.py), and one spreads them over every lane (test/wide_meet.py). Measured
   by hand, such a meet takes about 50 MB of memory, and restarts in well under a second.
+- That a page of the largest event takes under a tenth of a second (test/largest_event.py). With 999
+  heats, 5,000 runs and a million readings, STANDINGS took about 20 ms and HEATS about 1 ms.
+- That a meet from before events could be closed opens with the right versions (test/old_meet.py).
