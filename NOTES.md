@@ -1,7 +1,11 @@
 # Notes
 
 ## Open questions about the spec
-None.
+- **May a correction go back to a stamp that the run had before?** The ticket for corrections allows
+  any stamp but the current one. But such a STOP can't be told from a late copy of the earlier one,
+  which would undo the correction and break rule 3. So for now it gets STALE, where the ticket would
+  have accepted it (R23's last check). An operator who does want to go back has to send a stamp
+  that's a millisecond off. Allowing it safely would take a new field in STOP, such as the version.
 
 ## Rules that must always hold
 1. A reading counts for the heat that it names and never for another, however late it arrives.
@@ -15,6 +19,9 @@ None.
 8. An event's pages at one version show each swim exactly once, with nobody placed behind a slower
    swimmer and equal times sharing a place.
 9. The referee closes only the standings that they read, and a closed event's standings never change.
+10. A corrected run shows the times and places that it would have shown had it been stopped at that
+    stamp in the first place.
+11. Two races that aren't void never overlap on the pool clock.
 
 ## Other rules
 - PORT and DATA both have to be set, or the server exits with 2. It exits with 3 if another server
@@ -26,6 +33,8 @@ None.
 - With PORT=0, the log doesn't say which port the system picked.
 - An event whose runs are all void can't be closed, since `count` is at least 1.
 - Once an event has been closed, a server from before CLOSE refuses to start on that folder.
+- Of two STOPs with new stamps, the one that arrives last stands, whichever was sent last. So wait
+  for a STOP's reply before correcting it.
 - Stet's runtime looks up the machine's memory limit, and reads variables of its own, whose names
   begin with STET_.
 - Requests are answered in the order that they arrive.
