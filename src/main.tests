@@ -55,6 +55,26 @@ test "the owner's example" {
   })
 }
 
+test "the owner's example of a correction" {
+  scenarios.run(main, () => {
+    // This is where the first example leaves the pool.
+    for request in [
+      "ARM 1 7 1 1 20000", "VOID 1", "ARM 2 7 2 1 20000", "START 2 150000", "STOP 2 190000",
+    ] {
+      expect send("s {request}") == "s OK\n"
+    }
+
+    expect send("d1 ARM 3 8 1 3,4 20000\n") == "d1 OK\n"
+    expect send("d2 START 3 200000\n") == "d2 OK\n"
+    expect send("d3 HIT 3 3:P:230500 4:P:241230\n") == "d3 OK 2\n"
+    expect send("d4 STOP 3 235000\n") == "d4 OK\n"
+    expect send("d5 STOP 3 241230\n") == "d5 OK\n"
+    expect send("d6 RESULT 3\n") == "d6 OK 3 8 1 STOPPED 5 3:30.50:PAD:1:OK 4:41.23:PAD:2:OK\n"
+    expect send("d7 STOP 3 241229\n") == "d7 OK\n"
+    expect send("d8 STANDINGS 8 1\n") == "d8 OK 8 OPEN 7 2 1:3:30.50:PAD:1:OK 1:4:-:NONE:-:CHECK\n"
+  })
+}
+
 test "an armed run survives a power failure" {
   scenarios.run(main, () => {
     expect send("a ARM 1 7 1 1,2 20000\n") == "a OK\n"

@@ -223,7 +223,7 @@ pub fn Meet.hit(edit self, number: RunNumber, given: [Reading]) -> Size fails Re
   fresh.size
 }
 
-// R5
+// R5 and R23
 pub fn Meet.stop(edit self, number: RunNumber, stamp: Stamp) fails Refusal {
   claim if fails { identical(self, old self) }
   claim match (old self).verdict_on_stop(number, stamp) {
@@ -239,7 +239,22 @@ pub fn Meet.stop(edit self, number: RunNumber, stamp: Stamp) fails Refusal {
       and now.has_rules_of(was)
   }
 
-  @edit_run(number, run => run.stop(stamp))
+  if @run(number).is_corrected_by(stamp) {
+    overlaps_later_race = @has_later_start_by(number, stamp)
+    @edit_run(number, run => run.correct_stop(stamp, overlaps_later_race))
+  } else {
+    @edit_run(number, run => run.stop(stamp))
+  }
+}
+
+// Whether a run with a higher number, which isn't void, started at or before `stamp`.
+fn Meet.has_later_start_by(self, number: RunNumber, stamp: Stamp) -> Bool {
+  for later in number + 1..@next_number() {
+    run = @runs.get(later) else panic("runs are numbered with no gaps")
+    if run.phase is not :void and run.start_stamp is some(start) and start <= stamp { return true }
+  }
+
+  false
 }
 
 // R10

@@ -31,7 +31,6 @@ test "a race starts after the last one stopped, and lasts at most two hours" {
     STOP 1 100 => ERR CLOCK
     STOP 1 7200101 => ERR CLOCK
     STOP 1 7200100 => OK
-    STOP 1 200 => ERR STATE
     ARM 2 7 2 1 50 => OK
     START 2 7200100 => ERR CLOCK
     START 2 7200101 => OK
@@ -262,6 +261,20 @@ test "the store refuses to take a run back, or to let it skip a phase" {
   expect broken_rule(state => {
     state.start(4, 500)
     state.stop(4, 600)
+  }) == rule
+}
+
+test "the store lets a stop stamp change only by one correction, of a run that stays stopped" {
+  rule = "a run only goes forward"
+  expect broken_rule(state => state.stop(3, 401)) == "none"
+  expect broken_rule(state => {
+    state.stop(3, 401)
+    state.stop(3, 402)
+  }) == rule
+
+  expect broken_rule(state => {
+    state.stop(3, 401)
+    state.void(3)
   }) == rule
 }
 

@@ -62,7 +62,7 @@ pub Meet is saved_state.Stored {
 }
 
 // A run begins armed, skips no phase unless it's voided, and is never removed. Its setup stays, and
-// so does each stamp once it has one.
+// so does each stamp once it has one, unless its stop stamp is corrected.
 fn goes_forward(old_run: Run?, new_run: Run?) -> Bool {
   now = new_run else return false
   was = old_run else return now.phase is :armed and now.version == 0
@@ -74,7 +74,22 @@ fn goes_forward(old_run: Run?, new_run: Run?) -> Bool {
   is_phase_in_order
     and now.setup == was.setup
     and (was.start_stamp is none or now.start_stamp == was.start_stamp)
-    and (was.stop_stamp is none or now.stop_stamp == was.stop_stamp)
+    and (keeps_stop(was, now) or corrects_stop(was, now))
+}
+
+fn keeps_stop(was: Run, now: Run) -> Bool {
+  (was.stop_stamp is none or now.stop_stamp == was.stop_stamp)
+    and now.replaced_stops == was.replaced_stops
+}
+
+// R23. A stopped run gets a stop stamp that it has never had, and remembers the old one.
+fn corrects_stop(was: Run, now: Run) -> Bool {
+  was.phase is :stopped
+    and now.phase is :stopped
+    and was.stop_stamp is some(replaced)
+    and now.replaced_stops == was.replaced_stops + [replaced]
+    and now.stop_stamp is some(stop)
+    and not now.replaced_stops.has(stop)
 }
 
 // R12. The version never falls, and it rises if a stamp or a ruling changes.

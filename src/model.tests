@@ -1,5 +1,6 @@
 // A slow, plain meet, written from the spec's words. It uses none of the server's code, and takes
-// only well-formed requests, with no tag. It leaves out the limits, which have tests of their own.
+// only well-formed requests, with no tag. It leaves out the limits on runs and readings, which have
+// tests of their own.
 
 data ModelRun {
   // The fields of its ARM: run, event, heat, lanes and min.
@@ -7,6 +8,8 @@ data ModelRun {
   state: Text = "ARMED",
   start: Int? = none,
   stop: Int? = none,
+  // The stamp of each accepted STOP.
+  stops: List<Int> = [],
   readings: List<Text> = [],
   // The fields of each accepted RULE: run, version, lane and value.
   rules: List<List<Text>> = [],
@@ -141,10 +144,11 @@ fn Model.ask_about_runs(edit self, verb: Str, values: List<Text>) -> Text {
 
   if number > @runs.size { return "ERR NORUN" }
   ended = @runs.filter(run => run.state == "STOPPED" or run.state == "FINAL")
+  later = @runs[number..].filter(run => run.state is "RUNNING" | "STOPPED" | "FINAL")
   edit run = @runs[number - 1]
   match verb {
     "START" => run.ask_start(int(values[1]), ended.filter_map(other => other.stop))
-    "STOP" => run.ask_stop(int(values[1]))
+    "STOP" => run.ask_stop(int(values[1]), later.filter_map(other => other.start))
     "HIT" => run.ask_hit(values[1..])
     "RULE" => run.ask_rule(values)
     "FINAL" => run.ask_final(int(values[1]))
@@ -162,10 +166,17 @@ fn ModelRun.ask_start(edit self, stamp: Int, stops: [Int]) -> Text {
   "OK"
 }
 
-fn ModelRun.ask_stop(edit self, stamp: Int) -> Text {
+fn ModelRun.ask_stop(edit self, stamp: Int, later_starts: [Int]) -> Text {
   if @stop == stamp { return "OK" }
-  if @state != "RUNNING" { return "ERR STATE" }
+  if @state != "RUNNING" and @state != "STOPPED" { return "ERR STATE" }
   if not (@start is some(start) and start < stamp <= start + 7_200_000) { return "ERR CLOCK" }
+  if @state == "STOPPED" {
+    if later_starts.any(start => start <= stamp) { return "ERR CLOCK" }
+    if @stops.size == 1 + 10 { return "ERR FULL" }
+    if @stops.has(stamp) { return "ERR STALE" }
+  }
+
+  @stops.push(stamp)
   @stop = stamp
   @state = "STOPPED"
   "OK"
@@ -207,7 +218,7 @@ fn ModelRun.ask_void(edit self) -> Text {
 fn ModelRun.lanes(self) -> List<Text> { @arm[3].split(',').map(lane => "{lane}") }
 
 fn ModelRun.version(self) -> Int {
-  [@start, @stop].count(stamp => stamp is not none) + @readings.size + @rules.size
+  Int(@start is not none) + @stops.size + @readings.size + @rules.size
 }
 
 fn ModelRun.time(self, lane: Str, source: Str) -> Int? {

@@ -69,7 +69,7 @@ pub fn random_request(edit rng: random.Rng, model: Model) -> Text {
       "ARM {run + rng.below(2)} {1 + rng.below(2)} {1 + rng.below(3)} {lanes} 100"
     }
     2..=5 => "START {run} {random_stamp(edit rng, run, [-1, 0, 0, 1])}"
-    6..=8 => "STOP {run} {random_stamp(edit rng, run, [0, 700, 1_000, 7_200_002])}"
+    6..=8 => "STOP {run} {random_stamp(edit rng, run, [0, 400, 700, 999, 1_000, 7_200_002])}"
     9..=15 => random_hit(edit rng, run)
     16..=19 => {
       value = one_of(edit rng, ["105", "400", "DQ", "DNS", "DNF", "AUTO"])

@@ -3,6 +3,8 @@ import server/store
 import ./fields { Lane, Ruling, Setup, Stamp, Version }
 import ./refusal { Refusal }
 
+const max_corrections = 10
+
 pub table Phase | word: Str | is_active: Bool {
   armed         | "ARMED"   | true
   running       | "RUNNING" | true
@@ -21,6 +23,8 @@ pub type Run {
   pub readonly stop_stamp: Stamp? = none,
   pub readonly version: Size = 0,
   last_rules: Map<Lane, AcceptedRule> = Map(),
+  // The stop stamp that each correction replaced, oldest first.
+  pub readonly replaced_stops: List<Stamp> = [],
 }
   // A run has the stamps that its phase needs, and no others. A void one keeps any that it had.
   claim match @phase {
@@ -40,7 +44,9 @@ pub Run is store.Row, Equal
 pub fn Run.new(setup: Setup) -> Run { Run { setup } }
 
 pub fn Run.has_stamps_of(self, other: Run) -> Bool {
-  @start_stamp == other.start_stamp and @stop_stamp == other.stop_stamp
+  @start_stamp == other.start_stamp
+    and @stop_stamp == other.stop_stamp
+    and @replaced_stops == other.replaced_stops
 }
 
 pub fn Run.has_rules_of(self, other: Run) -> Bool {
@@ -69,11 +75,34 @@ pub fn Run.start(edit self, stamp: Stamp, latest_stop: Stamp?) fails Refusal {
 pub fn Run.stop(edit self, stamp: Stamp) fails Refusal {
   if @stop_stamp == stamp { return }
   if @phase is not :running { fail :state }
-  start = @start_stamp else panic("a running run has a start stamp")
-  if not (1 <= stamp - start <= fields.max_race_ms) { fail :clock }
+  if not @can_last_until(stamp) { fail :clock }
   @phase = :stopped
   @stop_stamp = stamp
   @version += 1
+}
+
+// R23. `overlaps_later_race` says whether a later run that isn't void had started by `stamp`.
+pub fn Run.correct_stop(edit self, stamp: Stamp, overlaps_later_race: Bool) fails Refusal {
+  require @is_corrected_by(stamp)
+
+  if not @can_last_until(stamp) or overlaps_later_race { fail :clock }
+  if @replaced_stops.size >= max_corrections { fail :full }
+
+  // This may be a late copy of an earlier STOP, which mustn't undo the correction.
+  if @replaced_stops.has(stamp) { fail :stale }
+  @replaced_stops.push(@stop_stamp else panic("a stopped run has a stop stamp"))
+  @stop_stamp = stamp
+  @version += 1
+}
+
+// Whether a STOP with this stamp asks for a correction.
+pub fn Run.is_corrected_by(self, stamp: Stamp) -> Bool {
+  @phase is :stopped and @stop_stamp != stamp
+}
+
+fn Run.can_last_until(self, stamp: Stamp) -> Bool {
+  start = @start_stamp else panic("a running or stopped run has a start stamp")
+  1 <= stamp - start <= fields.max_race_ms
 }
 
 pub fn Run.takes_readings(self) -> Bool { @phase is :armed | :running | :stopped }
