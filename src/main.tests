@@ -370,3 +370,47 @@ test "P9: when a new heat races the referee's CLOSE, just one of them is accepte
     }
   })
 }
+
+test "whatever fails, a correction that got OK is kept, and the first STOP can't undo it" {
+  scenarios.run(main, () => {
+    swim_a_heat()
+    reply = simulate(() => send("c STOP 1 4999"))
+    expect reply == "c OK\n" or reply == ""
+
+    corrected = "r OK 1 7 1 STOPPED 4 1:-:NONE:-:CHECK\n"
+    found = send("r RESULT 1")
+    expect found == corrected or (found == "r OK 1 7 1 STOPPED 3 1:5.00:PAD:1:OK\n" and reply == "")
+
+    expect send("again STOP 1 4999") == "again OK\n"
+    power_loss()
+    start([])
+    expect send("late STOP 1 9000") == "late ERR STALE\n"
+    expect send("r RESULT 1") == corrected
+    expect send("a ARM 2 7 2 1 1000") == "a OK\n"
+    expect send("b START 2 4999") == "b ERR CLOCK\n"
+    expect send("d START 2 5000") == "d OK\n"
+  })
+}
+
+test "P11: when a correction races the next START past its stamp, just one of them is accepted" {
+  scenarios.run(main, () => {
+    swim_a_heat()
+    expect send("a ARM 2 7 2 1 1000") == "a OK\n"
+    replies = send_together(["x STOP 1 9500", "x START 2 9500"])
+    expect replies.sorted() == ["x ERR CLOCK\n", "x OK\n"]
+  })
+}
+
+test "when a correction races the referee's signature, just one of them is accepted" {
+  scenarios.run(main, () => {
+    swim_a_heat()
+    replies = send_together(["f FINAL 1 3", "c STOP 1 4999"])
+    if replies[0] == "f OK\n" {
+      expect replies[1] == "c ERR STATE\n"
+      expect send("r RESULT 1") == "r OK 1 7 1 FINAL 3 1:5.00:PAD:1:OK\n"
+    } else {
+      expect replies == ["f ERR STALE\n", "c OK\n"]
+      expect send("r RESULT 1") == "r OK 1 7 1 STOPPED 4 1:-:NONE:-:CHECK\n"
+    }
+  })
+}

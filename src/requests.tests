@@ -69,3 +69,29 @@ test "P5: any order and repetition of the same HITs gives the same results" (see
   rng.shuffle(edit delivered)
   expect results_after(edit rng, delivered) == results_after(edit rng, hits)
 }
+
+// Delivers the HITs at random points among run 1's STOPs. Returns its result and the standings,
+// without their versions.
+fn shown_after(edit rng: random.Rng, hits: [Text], stops: [Int]) -> List<Text> {
+  var state = Meet(), requests = stops.map(stop => "STOP 1 {stop}")
+  for hit in hits { requests.insert(rng.below(requests.size + 1), hit) }
+  for request in ["ARM 1 7 1 0,1,2,3 100", "START 1 1000"] {
+    expect ask(edit state, request) == "OK"
+  }
+
+  for request in requests { expect ask(edit state, request).starts_with("OK") }
+  replies = [ask(edit state, "RESULT 1"), ask(edit state, "STANDINGS 7 1")]
+  replies.flat_map(reply => reply.words().filter(word => word.has(':')).map(word => "{word}"))
+}
+
+test "P10: a corrected run shows what it would have if it had been stopped there" (seed: u64) {
+  var rng = random.new(seed)
+  hits = List.filled_by(1 + rng.below(12), _ => random_hit(edit rng, 1))
+  var stops: List<Int> = [
+    1_001, 1_099, 1_100, 1_109, 1_110, 1_400, 1_401, 1_700, 1_701, 2_000, 2_001,
+  ]
+  rng.shuffle(edit stops)
+  last = 1 + rng.below(10)
+  expect shown_after(edit rng, hits, stops[..last + 1])
+    == shown_after(edit rng, hits, [stops[last]])
+}
