@@ -1,6 +1,6 @@
 #!/usr/bin/env python3
 """Runs the built server on a real socket and disk: fills a meet to its limits, kills the server,
-and checks that it comes back with the same results."""
+and checks that it comes back with the same results. Then corrects its largest runs."""
 from client import exchange, expect, start_server
 
 ALL_LANES = "0,1,2,3,4,5,6,7,8,9"
@@ -52,6 +52,19 @@ def check_full_meet():
         expect(f"RESULT {run}", f"OK {run} 1 {run} STOPPED 8002 {entries}")
 
 
+def correct_full_runs():
+    """The last of them has only void runs between it and the meet's last race."""
+    untimed = " ".join(f"{lane}:-:NONE:-:CHECK" for lane in range(1, 10))
+    for run in range(2, FULL_RUNS + 1):
+        start = run * 2_000
+        next_start = start + 2_000 if run < FULL_RUNS else 999_999_999_999_998
+        expect(f"STOP {run} {next_start}", "ERR CLOCK")
+        for late in reversed(range(10)):
+            expect(f"STOP {run} {start + 1_000 + late}", "OK")
+        expect(f"STOP {run} {start + 1_500}", "ERR FULL")
+        expect(f"RESULT {run}", f"OK {run} 1 {run} STOPPED 8012 0:1.00:PAD:1:OK {untimed}")
+
+
 server = start_server()
 try:
     check_datagram_sizes()
@@ -64,6 +77,7 @@ try:
     check_full_meet()
     expect("RULE 1 8002 0 DQ", "OK")
     expect("FINAL 1 8003", "OK")
+    correct_full_runs()
 
     server.terminate()
     assert server.wait(30) == 0, "the server didn't stop cleanly"
