@@ -235,6 +235,12 @@ pub fn Meet.stop(edit self, number: RunNumber, stamp: Stamp) fails Refusal {
       and now.phase is :stopped
       and now.start_stamp == was.start_stamp
       and now.stop_stamp == stamp
+      and now.replaced_stops
+        == if was.stop_stamp is some(replaced) {
+          was.replaced_stops + [replaced]
+        } else {
+          was.replaced_stops
+        }
       and now.version == was.version + 1
       and now.has_rules_of(was)
   }
@@ -249,12 +255,11 @@ pub fn Meet.stop(edit self, number: RunNumber, stamp: Stamp) fails Refusal {
 
 // Whether a run with a higher number, which isn't void, started at or before `stamp`.
 fn Meet.has_later_start_by(self, number: RunNumber, stamp: Stamp) -> Bool {
-  for later in number + 1..@next_number() {
-    run = @runs.get(later) else panic("runs are numbered with no gaps")
-    if run.phase is not :void and run.start_stamp is some(start) and start <= stamp { return true }
-  }
+  claim result == any later: RunNumber { later > number and @had_started_by(later, stamp) }
 
-  false
+  @runs.all().after(number).values().any(run => {
+    run.phase is not :void and run.start_stamp is some(start) and start <= stamp
+  })
 }
 
 // R10

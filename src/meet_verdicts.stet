@@ -53,16 +53,28 @@ pub spec fn Meet.verdict_on_hit(self, number: RunNumber, given: [Reading]) -> Ve
   }
 }
 
-// R5
+// R5 and R23
 pub spec fn Meet.verdict_on_stop(self, number: RunNumber, stamp: Stamp) -> Verdict {
   match @find(number) {
     none => :refused(:no_run)
     some(run) if run.stop_stamp == stamp => :repeat
-    some(run) if run.phase is not :running => :refused(:state)
+    some(run) if run.phase is not :running | :stopped => :refused(:state)
     some(run) if run.start_stamp is some(start) and not (1 <= stamp - start <= 7_200_000) =>
       :refused(:clock)
+    some(run) if run.phase is :running => :accepted
+    some(_) if any later: RunNumber { later > number and @had_started_by(later, stamp) } =>
+      :refused(:clock)
+    some(run) if run.replaced_stops.size >= 10 => :refused(:full)
+    some(run) if run.replaced_stops.has(stamp) => :refused(:stale)
     some(_) => :accepted
   }
+}
+
+spec fn Meet.had_started_by(self, number: RunNumber, stamp: Stamp) -> Bool {
+  @find(number) is some(run)
+    and run.phase is :running | :stopped | :final
+    and run.start_stamp is some(start)
+    and start <= stamp
 }
 
 // R10

@@ -204,10 +204,13 @@ spec fn is_carried_out(state: Meet, command: Command) -> Bool {
   }
 }
 
-// A later ruling can replace a RULE's, but by then the run is past that RULE's version.
+// A later ruling can replace a RULE's, but by then the run is past that RULE's version. A
+// correction can replace a STOP's stamp, but the run remembers it.
 spec fn is_spent(state: Meet, command: Command) -> Bool {
   match command {
     :rule(number, version, _, _) => state.find(number) is some(run) and run.version > version
+    :stop(number, stamp) =>
+      state.find(number) is some(run) and (run.stop_stamp == stamp or run.replaced_stops.has(stamp))
     else => is_carried_out(state, command)
   }
 }

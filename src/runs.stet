@@ -39,6 +39,9 @@ pub type Run {
     @start_stamp is some(start) and 1 <= stop - start <= 7_200_000
   }
 
+  // R23. Only a run that has been stopped can have been corrected.
+  claim @stop_stamp is not none or @replaced_stops.is_empty()
+
 pub Run is store.Row, Equal
 
 pub fn Run.new(setup: Setup) -> Run { Run { setup } }
