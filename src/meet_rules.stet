@@ -124,6 +124,7 @@ pub spec fn Meet.is_valid(self) -> Bool {
   @runs_are_numbered_in_order()
     and @only_latest_run_is_active()
     and @heats_are_swum_once()
+    and @races_are_swum_in_order()
     and @readings.is_valid()
     and @readings_have_their_lanes()
     and @closed_events_have_ended()
@@ -161,6 +162,35 @@ spec fn Meet.holds_heat(self, number: RunNumber, setup: Setup) -> Bool {
     and run.phase is not :void
     and run.setup.event == setup.event
     and run.setup.heat == setup.heat
+}
+
+// R4 and R23. Of two runs that aren't void, the later one starts after the earlier one has stopped.
+spec fn Meet.races_are_swum_in_order(self) -> Bool {
+  every a: RunNumber, b: RunNumber {
+    if a < b
+        and @runs.row(a) is some(earlier)
+        and earlier.phase is not :void
+        and @runs.row(b) is some(later)
+        and later.phase is not :void
+        and later.start_stamp is some(start) {
+      earlier.stop_stamp is some(stop) and stop < start
+    }
+  }
+}
+
+// **P11.** At no moment on the pool clock are two races in the water.
+pub proof fn races_never_overlap(state: Meet, a: RunNumber, b: RunNumber, moment: Stamp) {
+  require state.is_valid()
+  claim if state.is_racing_at(a, moment) and state.is_racing_at(b, moment) { a == b }
+}
+
+// A race takes in both of its stamps, and one that nobody has stopped goes on for ever.
+spec fn Meet.is_racing_at(self, number: RunNumber, moment: Stamp) -> Bool {
+  @runs.row(number) is some(run)
+    and run.phase is not :void
+    and run.start_stamp is some(start)
+    and start <= moment
+    and if run.stop_stamp is some(stop) { moment <= stop }
 }
 
 // R6. So a run that's armed later begins with no readings.
@@ -205,6 +235,36 @@ spec fn Meet.keeps_results_of(self, before: Meet) -> Bool {
 pub proof fn results_are_kept_across_changes(first: Meet, second: Meet, third: Meet) {
   require second.keeps_results_of(first), third.keeps_results_of(second)
   claim third.keeps_results_of(first)
+}
+
+// **P10.** A run that was stopped at `wrong` and then corrected to `right` shows just what it would
+// if it had been stopped at `right`, whatever readings it holds by then. The run may already have
+// been corrected, so this covers any number of corrections.
+pub proof fn correction_leaves_no_trace(
+  state: Meet,
+  number: RunNumber,
+  wrong: Stamp,
+  right: Stamp,
+  stored: Readings,
+) {
+  claim if state.after_stop(number, wrong) is some(mistaken)
+      and mistaken.after_stop(number, right)?.find(number) is some(corrected)
+      and state.after_stop(number, right)?.find(number) is some(direct) {
+    results.entries(number, corrected, stored) == results.entries(number, direct, stored)
+  }
+
+  if state.after_stop(number, wrong) is some(mistaken)
+      and mistaken.after_stop(number, right)?.find(number) is some(corrected)
+      and state.after_stop(number, right)?.find(number) is some(direct) {
+    results.result_depends_only_on_its_readings(number, corrected, stored, direct, stored)
+  }
+}
+
+// Returns the meet that this STOP leaves, unless it's refused.
+spec fn Meet.after_stop(self, number: RunNumber, stamp: Stamp) -> Meet? {
+  var after = copy self
+  after.stop(number, stamp) catch _ { return none }
+  after
 }
 
 proof fn same_inputs_give_same_results(before: Meet, after: Meet) {
