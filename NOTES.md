@@ -33,6 +33,7 @@
 - With PORT=0, the log doesn't say which port the system picked.
 - An event whose runs are all void can't be closed, since `count` is at least 1.
 - Once an event has been closed, a server from before CLOSE refuses to start on that folder.
+- Once a run has been corrected, a server from before corrections refuses to start on that folder.
 - Of two STOPs with new stamps, the one that arrives last stands, whichever was sent last. So wait
   for a STOP's reply before correcting it.
 - Stet's runtime looks up the machine's memory limit, and reads variables of its own, whose names

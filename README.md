@@ -30,6 +30,9 @@ result, read the event's standings and close it:
 
 The standings are `g OK 7 OPEN 7 2 1:1:30.12:PAD:1:OK 1:2:30.12:MEAN:1:OK`, at version 7.
 
+A STOP with the wrong stamp is put right by sending STOP again, up to ten times, until the run is
+signed or voided. A stamp that has been replaced gets STALE, since it may be a late copy.
+
 ## What's proved
 **Results** (src/timing.stet and src/results.stet)
 - **Picking (P1).** Of one source's stamps, the earliest that counts is picked, and none is picked
@@ -43,6 +46,8 @@ The standings are `g OK 7 OPEN 7 2 1:1:30.12:PAD:1:OK 1:2:30.12:MEAN:1:OK`, at v
   and three buttons in that run. Before it's cut to hundredths, a time from those is never under the
   run's minimum or past its stop. Readings of other lanes and runs can't change a lane's time, basis
   or flag, and the order in which readings were stored changes nothing in a result.
+- **Correcting (P10).** A corrected run shows the entries that it would have shown, from the same
+  readings and rulings, had it been stopped at that stamp in the first place.
 - RESULT prints those entries beside that run's state and version, and STATUS prints the next number
   and the active run. Nothing that's stored can make either panic.
 
@@ -63,7 +68,7 @@ The standings are `g OK 7 OPEN 7 2 1:1:30.12:PAD:1:OK 1:2:30.12:MEAN:1:OK`, at v
 
 **Commands** (src/meet.stet and src/requests.stet)
 - Each of the eight commands is taken for a repeat, refused or accepted just as R3 to R6, R10, R13,
-  R14, R16 and R22 say, with the checks in their order. So a valid one is never refused.
+  R14, R16, R22 and R23 say, with the checks in their order. So a valid one is never refused.
 - An accepted command leaves its run or event in just the state that the spec gives, and a copy that follows
   it at once is a repeat.
 - A refusal changes nothing, and no command changes a run that it doesn't name. An OK means that the
@@ -71,10 +76,12 @@ The standings are `g OK 7 OPEN 7 2 1:1:30.12:PAD:1:OK 1:2:30.12:MEAN:1:OK`, at v
 - **Storing readings (P4).** An accepted HIT leaves its run with just the old readings and the given
   ones, each once, and answers with the number that were new. The run's state, setup, stamps and
   rulings stay as they were. No other command adds or removes a reading.
-- The version rises by one for START, STOP, RULE and each new reading, and for nothing else (R12).
+- The version rises by one for START, STOP, a correction, RULE and each new reading, and for nothing
+  else (R12).
 - A run becomes FINAL only from STOPPED, by a FINAL that gives its version, with no lane flagged
   CHECK (R13). A lane's ruling changes only by a RULE for that lane.
-- A command that has changed the meet never changes it again, however late a copy of it arrives.
+- A command that has changed the meet never changes it again, however late a copy of it arrives. So
+  a copy of an accepted STOP never undoes a correction.
 
 **The meet, after any number of changes** (src/meet_rules.stet)
 - At most one run is active (R2), and a heat has only one run that isn't VOID (R3). A closed
@@ -82,6 +89,7 @@ The standings are `g OK 7 OPEN 7 2 1:1:30.12:PAD:1:OK 1:2:30.12:MEAN:1:OK`, at v
 - Runs are numbered from 1 with no gaps, and there are at most 5,000.
 - The meet's total is the number of readings that it holds. That's at most 1,000,000, and at most
   200 for one source in one lane of one run. Each reading belongs to a lane of a run that exists.
+- Two races that aren't void never overlap on the pool clock, even by sharing a stamp (P11).
 - A run's entries stay the same until its version rises or it's voided, so the referee signs what
   they read. A FINAL run's result never changes (P7).
 
@@ -102,7 +110,7 @@ The standings are `g OK 7 OPEN 7 2 1:1:30.12:PAD:1:OK 1:2:30.12:MEAN:1:OK`, at v
   which has returned is on disk, and that rows read back unchanged.
 - They're about commands that finish. That no command panics is only tested. A panic ends just that
   request, which gets no reply.
-- The first three lines about the meet are proved of a new meet and of every change to it. They
+- The first four lines about the meet are proved of a new meet and of every change to it. They
   aren't checked when a folder is opened, and the proofs about STATUS, events and the commands rely
   on them.
 
@@ -110,7 +118,8 @@ The standings are `g OK 7 OPEN 7 2 1:1:30.12:PAD:1:OK 1:2:30.12:MEAN:1:OK`, at v
 Before the store saves a change, it checks these rules, which are proved as well:
 - A FINAL run doesn't change.
 - A run's readings, stamps and rulings change only if its version rises.
-- A run is never removed, goes through its states in order, and keeps its setup and stamps.
+- A run is never removed, goes through its states in order, and keeps its setup and stamps. The one
+  exception is that a STOPPED run can get a stop stamp that it has never had.
 - A run becomes FINAL only from STOPPED, at the same version, with no lane flagged CHECK.
 - A closed event stays closed, gets no new run, and its runs don't change.
 
@@ -121,8 +130,8 @@ A run that's read from the disk has to have the stamps that its state needs.
   with a plain account of the format (src/wire_model.tests), on generated requests and on every
   one-byte change to a sample of each verb.
 - Whole conversations. Random meets are compared, reply by reply, with a plain model of the spec
-  (src/model.tests), which leaves out the limits. P5 is tested from end to end, with HITs that are
-  shuffled and repeated among other requests.
+  (src/model.tests), which leaves out the limits on runs and readings. P5 and P10 are tested from
+  end to end, with HITs that are shuffled among other requests, and for P5 repeated too.
 - That nothing that got OK is lost to a kill, a power failure or a bad disk (P6).
 - That queries, repeats and refusals get their replies while the disk is failing, and that the server
   won't start on a folder that's damaged or in use (test/bad_folder.py).
@@ -133,3 +142,5 @@ A run that's read from the disk has to have the stamps that its state needs.
 - That a page of the largest event takes under a tenth of a second (test/largest_event.py). With 999
   heats, 5,000 runs and a million readings, STANDINGS took about 20 ms and HEATS about 1 ms.
 - That a meet from before events could be closed opens with the right versions (test/old_meet.py).
+- That a run which was saved before corrections existed can be corrected (test/correct_old_meet.py).
+  Measured by hand, correcting the first of 5,000 runs takes about 6 ms, plus the wait for the disk.

@@ -239,7 +239,8 @@ pub proof fn results_are_kept_across_changes(first: Meet, second: Meet, third: M
 
 // **P10.** A run that was stopped at `wrong` and then corrected to `right` shows just what it would
 // if it had been stopped at `right`, whatever readings it holds by then. The run may already have
-// been corrected, so this covers any number of corrections.
+// been corrected, so this covers any number of corrections. It holds because a result depends on
+// no stop stamp but the current one (`results.are_timed_alike`).
 pub proof fn correction_leaves_no_trace(
   state: Meet,
   number: RunNumber,
@@ -251,12 +252,6 @@ pub proof fn correction_leaves_no_trace(
       and mistaken.after_stop(number, right)?.find(number) is some(corrected)
       and state.after_stop(number, right)?.find(number) is some(direct) {
     results.entries(number, corrected, stored) == results.entries(number, direct, stored)
-  }
-
-  if state.after_stop(number, wrong) is some(mistaken)
-      and mistaken.after_stop(number, right)?.find(number) is some(corrected)
-      and state.after_stop(number, right)?.find(number) is some(direct) {
-    results.result_depends_only_on_its_readings(number, corrected, stored, direct, stored)
   }
 }
 
