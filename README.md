@@ -48,8 +48,8 @@ signed or voided. A stamp that has been replaced gets STALE, since it may be a l
   or flag, and the order in which readings were stored changes nothing in a result.
 - **Correcting (P10).** A corrected run shows the entries that it would have shown, from the same
   readings and rulings, had it been stopped at that stamp in the first place.
-- RESULT prints those entries beside that run's state and version, and STATUS prints the next number
-  and the active run. Nothing that's stored can make either panic.
+- RESULT prints a run's entries beside its state and version, and STATUS prints the next number and
+  the active run. Nothing that's stored can make either panic.
 
 **Events** (src/events.stet, src/standings.stet and src/meet_events.stet)
 - **Standings (P8).** They have each lane of the event's STOPPED and FINAL runs exactly once, with the
@@ -60,17 +60,17 @@ signed or voided. A stamp that has been replaced gets STALE, since it may be a l
 - A page holds the 25 items from `from` on, or as many as remain, beside the event's state, version
   and total. NOEVENT is given just when the event has no run. Nothing that's stored can make a page
   panic.
-- An event's version is the sum of what R18 counts for each of its runs. It never falls, and until it
-  rises the event's heats and standings stay the same, so pages at one version come from one list.
+- An event's version counts the changes to its runs (R18). It never falls, and until it rises the
+  event's heats and standings stay the same, so pages at one version come from one list.
 - **Closing (P9).** An event is closed only by a CLOSE that gives its version and its number of FINAL
   runs, when all of its runs are FINAL or VOID. It then stays closed, and its version, heats and
   standings never change.
 
 **Commands** (src/meet.stet and src/requests.stet)
-- Each of the eight commands is taken for a repeat, refused or accepted just as R3 to R6, R10, R13,
-  R14, R16, R22 and R23 say, with the checks in their order. So a valid one is never refused.
-- An accepted command leaves its run or event in just the state that the spec gives, and a copy that follows
-  it at once is a repeat.
+- ARM, START, HIT, STOP, RULE, FINAL, VOID and CLOSE are each accepted, refused or treated as a repeat
+  just as SPEC.md says, with the checks in its order. So a valid one is never refused.
+- An accepted command leaves its run or event in just the state that the spec gives, and a copy that
+  follows it at once is a repeat.
 - A refusal changes nothing, and no command changes a run that it doesn't name. An OK means that the
   meet holds what was asked for.
 - **Storing readings (P4).** An accepted HIT leaves its run with just the old readings and the given
@@ -81,7 +81,8 @@ signed or voided. A stamp that has been replaced gets STALE, since it may be a l
 - A run becomes FINAL only from STOPPED, by a FINAL that gives its version, with no lane flagged
   CHECK (R13). A lane's ruling changes only by a RULE for that lane.
 - A command that has changed the meet never changes it again, however late a copy of it arrives. So
-  a copy of an accepted STOP never undoes a correction.
+  a copy of an accepted STOP never undoes a correction. A STOP that was delayed or refused has no
+  such protection: if it arrives after the right one, it can replace the right stamp.
 
 **The meet, after any number of changes** (src/meet_rules.stet)
 - At most one run is active (R2), and a heat has only one run that isn't VOID (R3). A closed
@@ -99,7 +100,7 @@ signed or voided. A stamp that has been replaced gets STALE, since it may be a l
   command that changes the meet gets no OK until the store has returned from making the change.
 - A repeat or a refused command is answered without asking the store to save anything.
 - Neither the server's code nor its libraries read the environment, except where PORT and DATA are
-  read.
+  read. Stet's runtime, which reads its own STET_ variables, is outside this proof.
 
 ## Where the proofs stop
 - They begin with a request that has been parsed, and end with the text of its OK or the reason for
@@ -110,9 +111,11 @@ signed or voided. A stamp that has been replaced gets STALE, since it may be a l
   which has returned is on disk, and that rows read back unchanged.
 - They're about commands that finish. That no command panics is only tested. A panic ends just that
   request, which gets no reply.
-- The first four lines about the meet are proved of a new meet and of every change to it. They
-  aren't checked when a folder is opened, and the proofs about STATUS, events and the commands rely
-  on them.
+- They hold for a meet that began empty and that only this server has changed. When a folder is
+  opened, nothing checks the rules about the whole meet, such as that one run at most is active.
+- They don't cover a folder that has lost part of its data. If the server was killed and its log is
+  then cut short, as by an unfinished copy, it can start without the lost changes, even a FINAL or a
+  CLOSE.
 
 ## What's also checked at run time
 Before the store saves a change, it checks these rules, which are proved as well:
@@ -133,8 +136,9 @@ A run that's read from the disk has to have the stamps that its state needs.
   (src/model.tests), which leaves out the limits on runs and readings. P5 and P10 are tested from
   end to end, with HITs that are shuffled among other requests, and for P5 repeated too.
 - That nothing that got OK is lost to a kill, a power failure or a bad disk (P6).
-- That queries, repeats and refusals get their replies while the disk is failing, and that the server
-  won't start on a folder that's damaged or in use (test/bad_folder.py).
+- That queries, repeats and refusals get their replies while the disk is failing.
+- That the server won't start on a folder that's in use, or whose bytes were changed after a clean
+  stop (test/bad_folder.py).
 - That requests take effect one at a time and are answered in order, even when callers act at once.
 - Two full meets on the built server, each of 5,000 runs and a million readings. One packs them into
   a few runs (test/full_meet.py), and one spreads them over every lane (test/wide_meet.py). Measured
