@@ -41,3 +41,53 @@ Gaps 1 and 2 begin with `ARM 1 7 1 1,2 20000`, `START 1 100000` and `HIT 1 1:P:1
    advises DATA_THERE=1, but with that set the server still starts empty.
 5. **An event whose runs are all void can't be closed** (NOTES.md). A count of 1 gets REVIEW, and 0
    gets MALFORMED, so nothing can stop a canceled event from being armed again.
+
+## 2027-01-06, second review, at 099a2f0
+No bug was found. Six more gaps are below, for the owner to decide. Gap 6 is the nearest to a bug.
+
+### What was tried, on the built server
+Random requests were compared, reply by reply, with another new model of SPEC.md.
+- Upgrades: 40 random meets (145,000 requests) passed through three older builds and this one, with
+  kills and late copies between. Going back either gave the same results or was refused with 2.
+- The store's rewrite of its log: 85 kills, 45 shutdowns and 50 file size limits while one was under
+  way, and 74 more stops during the next start. Nothing that got OK was lost.
+- Failing syncs, writes, truncations, sends and receives, injected with strace. Whether the client
+  asked again or gave up, the replies matched the model. Gap 6 came from a case built by hand.
+- One server through 184,000 requests, pauses of 40 s, and memory limits of 16 to 64 MB. When memory
+  is full a change gets no reply, and the meet opens again with more.
+- A copy of a folder that's in use, with files mixed in from older copies, newer ones or another
+  meet. It opened a whole log or exited with 4, but for gap 10.
+- Odd names for DATA, a meet inside another's folder, a folder with other files in it, odd values
+  of PORT, eight signals, closed or full output, few descriptors, and 100,000 senders that vanish.
+- The largest event, with every lane ruled AUTO and every run corrected ten times. The slowest page
+  took 39 ms.
+
+### For the owner to decide, worst first
+Gaps 6, 7 and 9 begin with `ARM 1 7 1 1,2 20000` and `START 1 100000`.
+
+6. **On a failing disk, a restart can overturn a STOP that got OK.** Send
+   `HIT 1 1:P:130000 2:P:141000` and `STOP 1 145000`. Then make fdatasync, fsync and ftruncate fail
+   with EIO. A wrong `STOP 1 135000` gets no reply. The operator sends `STOP 1 145000` again and gets
+   OK, and RESULT shows `2:41.00:PAD:2:OK`. After a kill or a clean stop, and a restart, it shows
+   `2:-:NONE:-:CHECK`, `STOP 1 145000` gets STALE, and the new log has no warning. It happens even if
+   the disk recovers first, unless another change has been saved since. It isn't counted as a bug,
+   since P6 lets an unanswered request be applied, and NOTES.md has repeats answered while the disk
+   fails. But a reader of NOTES.md's rule 2, "Nothing that got OK is lost", wouldn't expect it.
+7. **Signing a run whose STOP is too late holds up the meet** (R4, R14 and R23). Send
+   `HIT 1 1:P:130000 2:P:131000`, the ticket's typo `STOP 1 3400000`, and `FINAL 1 4`. RESULT shows no
+   stamps, so the referee can't see the mistake. After `ARM 2 7 2 1 20000`, `START 2 200000` gets
+   CLOCK, and both STOP and VOID of run 1 get STATE. No race can start for 53 minutes. If a signed
+   run's START and STOP were both far in the future, none can ever start in that meet.
+8. **A wrong START can't be put right, and its times are flagged OK** (R4). After
+   `ARM 1 7 1 1 20000` and `START 1 10000`, the right `START 1 100000` gets STATE.
+   `HIT 1 1:P:130000` and `STOP 1 140000` then give `1:120.00:PAD:1:OK` for a swim of 30.00.
+9. **A chattering pad blocks good readings that are sent with its own** (R6). After 200 readings from
+   lane 1's pad that are all too early to count, `HIT 1 1:P:130000 2:P:131000 1:A:130010` gets FULL.
+   Both lanes show NONE and CHECK, and sending the same HIT again can't help.
+10. **A meet whose two log files are both emptied begins again as a new one.** Cut state.0 and state.1
+    to 0 bytes, even after a clean stop, and STATUS gives `OK 1 -`. The log does warn of it, but
+    NOTES.md says that a damaged meet exits with 4. The same warning, that the server "is starting
+    with no data", is logged when only an unused state.0 is missing and the whole meet does open.
+11. **A late copy of a refused VOID voids a good race** (R16). `VOID 2` gets NORUN before run 2 is
+    armed. A copy that arrives after run 2 has been swum, and before it's signed, gets OK, and nothing
+    brings its times back. VOID carries no version, so the server can't tell.
