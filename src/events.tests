@@ -128,3 +128,24 @@ test "a closed event takes no new run, but its old requests are still repeats" {
     STANDINGS 7 1 => OK 7 CLOSED 8 1 1:1:0.09:MANUAL:1:OK
     """)
 }
+
+test "an event whose runs are all void is closed with a count of 0" {
+  play_new_meet("""
+    CLOSE 7 0 0 => ERR NOEVENT
+    ARM 1 7 1 1 20000 => OK
+    CLOSE 7 1 0 => ERR STATE
+    VOID 1 => OK
+    CLOSE 7 1 0 => ERR STALE
+    CLOSE 7 2 0 => OK
+    CLOSE 7 2 0 => OK
+    CLOSE 7 2 1 => ERR STATE
+    STANDINGS 7 1 => OK 7 CLOSED 2 0
+    ARM 2 7 1 1 20000 => ERR CLOSED
+    ARM 2 8 1 1 20000 => OK
+    START 2 100 => OK
+    STOP 2 200 => OK
+    RULE 2 2 1 DQ => OK
+    FINAL 2 3 => OK
+    CLOSE 8 5 0 => ERR REVIEW
+    """)
+}
