@@ -54,7 +54,7 @@ pub fn random_heat(edit rng: random.Rng, run: Int, event: Int) -> List<Text> {
 pub fn random_close(edit rng: random.Rng, model: Model) -> Text {
   event = 1 + rng.below(2)
   version = max(model.event_version(event) - rng.below(4) / 3, 0)
-  count = max(model.final_runs(event) + [-1, 0, 0, 0, 1][rng.below(5)], 1)
+  count = max(model.final_runs(event) + [-1, 0, 0, 0, 1][rng.below(5)], 0)
   "CLOSE {event} {version} {count}"
 }
 

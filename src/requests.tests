@@ -41,6 +41,25 @@ test "events of several pages agree with the model, before and after they're clo
   }
 }
 
+test "however a meet went, each event can be closed once its runs have ended" (seed: u64) {
+  var rng = random.new(seed), state = Meet(), model = Model()
+  for _ in 0..rng.below(80) {
+    request = random_request(edit rng, model)
+    expect ask(edit state, request) == model.ask(request)
+  }
+
+  // The final runs refuse this, and have ended already.
+  for run in 1..=model.run_count() {
+    expect ask(edit state, "VOID {run}") == model.ask("VOID {run}")
+  }
+
+  for event in [1, 2] {
+    version = model.event_version(event)
+    expect ask(edit state, "CLOSE {event} {version} {model.final_runs(event)}")
+      == if version == 0 { "ERR NOEVENT" } else { "OK" }
+  }
+}
+
 const two_races: List<Text> = [
   "START 1 1000",
   "STOP 1 2000",

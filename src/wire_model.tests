@@ -85,7 +85,8 @@ fn field_names(verb: Str) -> List<Text>? {
 fn is_field(name: Str, text: Str) -> Bool {
   match name {
     "run" => is_number(text, 1, 999_999)
-    "event" | "heat" | "count" => is_number(text, 1, 999)
+    "event" | "heat" => is_number(text, 1, 999)
+    "count" => is_number(text, 0, 999)
     "from" => is_number(text, 1, 9_999)
     "lane" => is_number(text, 0, 9)
     "lanes" => {
