@@ -31,8 +31,8 @@
 - While changes can't be saved, the server logs each failure. Queries, repeats and refusals are still
   answered, from what was last saved.
 - With PORT=0, the log doesn't say which port the system picked.
-- An event whose runs are all void can't be closed, since `count` is at least 1.
-- Once an event has been closed, a server from before CLOSE refuses to start on that folder.
+- Once an event has been closed, a server from before CLOSE refuses to start on that folder. If it
+  was closed with a `count` of 0, so does a server from before that was allowed.
 - Once a run has been corrected, a server from before corrections refuses to start on that folder.
 - Of two STOPs with new stamps, the one that arrives last stands, whichever was sent last. So wait
   for a STOP's reply before correcting it.

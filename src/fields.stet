@@ -7,7 +7,7 @@ pub const max_stamp = 999_999_999_999_999
 pub type RunNumber = Int where 1 <= it <= 999_999
 pub type Event = Int where 1 <= it <= 999
 pub type Heat = Int where 1 <= it <= 999
-pub type HeatCount = Int where 1 <= it <= 999
+pub type HeatCount = Int where 0 <= it <= 999
 pub type Lane = Int where 0 <= it <= 9
 pub type Lanes = List<Lane> where it.size > 0 and every i in 1..it.size { it[i - 1] < it[i] }
 pub type RaceTime = Int where 1 <= it <= max_race_ms
