@@ -414,3 +414,33 @@ test "when a correction races the referee's signature, just one of them is accep
     }
   })
 }
+
+// Lets this many writes, syncs and truncations work, and fails all that follow. So a change can
+// reach the log, and then be neither synced nor taken out again.
+fn break_disk_after(changes: Size) {
+  scenarios.main_host()
+    .edit_disk(disk => { disk.failing_changes = [changes] + List.filled(9_999, 0) })
+}
+
+fn mend_disk() {
+  scenarios.main_host().edit_disk(disk => { disk.failing_changes = [] })
+}
+
+test "a STOP gets no OK while an unanswered one could still replace its stamp" {
+  scenarios.run(main, () => {
+    expect send("s ARM 1 7 1 1,2 20000") == "s OK\n"
+    expect send("s START 1 100000") == "s OK\n"
+    expect send("s HIT 1 1:P:130000 2:P:141000") == "s OK 2\n"
+    expect send("s STOP 1 145000") == "s OK\n"
+
+    break_disk_after(1)
+    expect send("a STOP 1 135000") == ""
+    expect send("b STOP 1 145000") == ""
+    mend_disk()
+    expect send("c STOP 1 145000") == "c OK\n"
+
+    if each(true, false) { kill() }
+    start([])
+    expect send("r RESULT 1") == "r OK 1 7 1 STOPPED 4 1:30.00:PAD:1:OK 2:41.00:PAD:2:OK\n"
+  })
+}
