@@ -444,3 +444,61 @@ test "a STOP gets no OK while an unanswered one could still replace its stamp" {
     expect send("r RESULT 1") == "r OK 1 7 1 STOPPED 4 1:30.00:PAD:1:OK 2:41.00:PAD:2:OK\n"
   })
 }
+
+// Restarts the server on a working disk, after a shutdown, a kill or a power failure.
+fn restart_somehow(edit rng: random.Rng) {
+  match rng.below(3) {
+    0 => send_sigterm()
+    1 => kill()
+    else => power_loss()
+  }
+
+  mend_disk()
+  start([])
+}
+
+// Returns the one of these ascending stamps that the run holds. Once it's void or final, that's the
+// latest that gets OK.
+fn held_stop(run: Int, stamps: [Int]) -> Int? {
+  expect send("v VOID {run}") is "v OK\n" | "v ERR STATE\n"
+  stamps.reversed().first_where(stamp => send("p STOP {run} {stamp}") == "p OK\n")
+}
+
+test "whatever the disk does, a stop stamp that got OK gives way only to a later STOP" (seed: u64) {
+  set_time_limit(120s)
+  scenarios.run(main, () => {
+    var rng = random.new(seed)
+    swim_a_heat()
+    for request in ["ARM 2 7 2 1 1000", "START 2 10000", "STOP 2 19000"] {
+      expect send("s {request}") == "s OK\n"
+    }
+
+    // For each run, the last stamp that got OK, and then those of the unanswered STOPs since.
+    var may_hold: List<List<Int>> = [[9_000], [19_000]]
+    stamps = [0, 10_000].map(start => List.filled_by(9, i => start + 5_000 + 500 * i))
+    for step in 0..1 + rng.below(12) {
+      at = rng.below(2)
+      if rng.below(2) == 0 { break_disk_after(rng.below(4)) }
+      if rng.below(8) == 0 { _ = send("h HIT {at + 1} 1:P:{step}") }
+      if rng.below(8) == 0 { _ = send("f FINAL 1 {3 + rng.below(2)}") }
+
+      for _ in 0..=rng.below(3) {
+        stamp = if rng.below(2) == 0 { may_hold[at][0] } else { stamps[at][rng.below(9)] }
+        match send("t STOP {at + 1} {stamp}") {
+          "t OK\n" => may_hold[at] = [stamp]
+          "" => may_hold[at].push(stamp)
+          else => {}
+        }
+
+        if rng.below(3) == 0 { mend_disk() }
+      }
+
+      if rng.below(6) == 0 { restart_somehow(edit rng) }
+    }
+
+    restart_somehow(edit rng)
+    for at in 0..2 {
+      expect held_stop(at + 1, stamps[at]) is some(stamp) and may_hold[at].has(stamp)
+    }
+  })
+}
