@@ -22,14 +22,16 @@
 10. A corrected run shows the times and places that it would have shown had it been stopped at that
     stamp in the first place.
 11. Two races that aren't void never overlap on the pool clock.
+12. A stop stamp that got OK is replaced only by a STOP that arrives later, even on a failing disk.
 
 ## Other rules
 - PORT and DATA both have to be set, or the server exits with 2. It exits with 3 if another server
   is using the folder, and with 4 if the saved meet is damaged.
 - An empty folder always begins a new meet. The store's log then advises setting DATA_THERE, but
   that has no effect here.
-- While changes can't be saved, the server logs each failure. Queries, repeats and refusals are still
-  answered, from what was last saved.
+- While changes can't be saved, the server logs each failure. What it still answers (R24) comes from
+  what was last saved. So an unanswered RULE can come back at a restart, even if a repeat of the
+  lane's earlier RULE has got OK since.
 - With PORT=0, the log doesn't say which port the system picked.
 - Once an event has been closed, a server from before CLOSE refuses to start on that folder. If it
   was closed with a `count` of 0, so does a server from before that was allowed.

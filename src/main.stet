@@ -7,8 +7,10 @@ import system
 import tasks
 import server/rules
 import server/saved_state
+import ./doubts { DoubtfulRuns, Doubts }
+import ./fields { RunNumber, Stamp }
 import ./meet { database }
-import ./protocol
+import ./protocol { Command }
 import ./refusal { Refusal }
 import ./requests
 
@@ -33,16 +35,48 @@ fn carry_out(datagram: [u8]) -> Text {
       or (last saved_state.Database<meet.Meet>.change<Text> returned reply and result == reply)
   }
 
-  // Only a command that changes the meet depends on the disk.
-  claim before saved_state.Database.change { last requests.reply_without_change returned none }
+  // Only a command that changes the meet depends on the disk, or a repeated STOP that's in doubt.
+  claim before saved_state.Database.change {
+    last requests.reply_without_change returned none or last is_doubtful_repeat returned true
+  }
 
   match protocol.parse(datagram) {
     :query(query) => requests.run_query(database.state(), query)
     :command(command) => {
+      if command is :stop(number, stamp) and is_doubtful_repeat(number, stamp) {
+        database.change(rules.no_caller(), (state, _) => state.save_again(number))
+        Doubts.clear()
+      }
+
       if requests.reply_without_change(database.state(), command) is some(reply) { return reply }
-      database.change(rules.no_caller(), (state, _) => requests.run_command(edit state, command))
+      save(command)
     }
   }
+}
+
+// R24. Whether the run holds this stop stamp, but a restart might replace it.
+fn is_doubtful_repeat(number: RunNumber, stamp: Stamp) -> Bool {
+  Doubts.has(number) and database.state().get(number)?.stop_stamp == stamp
+}
+
+fn save(command: Command) -> Text {
+  // The doubt is noted first, so that it stands even if a panic or a limit ends this request.
+  new_doubt: RunNumber? = if command is :stop(number, _) and Doubts.add(number) {
+    number
+  } else {
+    none
+  }
+
+  reply = database.change(
+    rules.no_caller(),
+    (state, _) => requests.run_command(edit state, command),
+  ) catch error.Error(failure) {
+    if new_doubt is some(number) and failure.had_no_effect() { Doubts.remove(number) }
+    fail failure
+  }
+
+  Doubts.clear()
+  reply
 }
 
 fn answer(socket: net.Socket, datagram: Datagram) {
@@ -128,7 +162,7 @@ fn main() {
   system.private_file_modes()
   (port, folder) = read_settings()
   with Env = FixedSettings {} {
-    with saved_state.Store = database.open_in(folder) {
+    with saved_state.Store = database.open_in(folder), Doubts = DoubtfulRuns() {
       database.upkeep().run(() => serve_until_stopped(port))
     }
   }

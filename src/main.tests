@@ -128,21 +128,33 @@ test "a repeat and a refusal are answered even while nothing can be saved" {
   })
 }
 
-test "on a bad disk, just the requests that would change the meet go unanswered" (seed: u64) {
+test "on a bad disk, just the changes and the STOPs in doubt go unanswered" (seed: u64) {
   set_time_limit(120s)
   scenarios.run(main, () => {
-    var rng = random.new(seed), model = Model()
+    var rng = random.new(seed), model = Model(), in_doubt = Set<Text>()
     for round in 0..6 {
       is_disk_bad = round % 2 == 1
       fault: scenarios.DiskFault = if rng.below(2) == 0 { :error } else { :full }
       set_disk_fault(if is_disk_bad { fault } else { :ok }, optional: true)
+
+      // Only a change whose own sync fails can stay in the log. The store refuses those after it.
+      var can_reach_log = fault is :error
       for _ in 0..12 {
         request = if rng.below(8) == 0 { "RESULT 1" } else { random_request(edit rng, model) }
         var next = copy model
         reply = next.ask(request)
-        is_answered = not is_disk_bad or next == model
+        stopped_run: Text? = if request.words().list() is ["STOP", run, _] { run } else { none }
+        needs_disk =
+          next != model or (reply == "OK" and stopped_run is some(run) and in_doubt.has(run))
+        is_answered = not is_disk_bad or not needs_disk
         expect send("t {request}") == if is_answered { "t {reply}\n" } else { "" }
-        if is_answered { model = next }
+        if is_answered {
+          model = next
+          if needs_disk { in_doubt.clear() }
+        } else {
+          if can_reach_log and stopped_run is some(run) { in_doubt.add(run) }
+          can_reach_log = false
+        }
       }
     }
   })
@@ -442,6 +454,44 @@ test "a STOP gets no OK while an unanswered one could still replace its stamp" {
     if each(true, false) { kill() }
     start([])
     expect send("r RESULT 1") == "r OK 1 7 1 STOPPED 4 1:30.00:PAD:1:OK 2:41.00:PAD:2:OK\n"
+  })
+}
+
+test "a STOP in doubt holds up no other repeat, query or refusal, and a saved change settles it" {
+  scenarios.run(main, () => {
+    swim_a_heat()
+    for request in ["ARM 2 7 2 1 1000", "START 2 10000", "STOP 2 19000"] {
+      expect send("s {request}") == "s OK\n"
+    }
+
+    break_disk_after(1)
+    expect send("a STOP 1 4000") == ""
+
+    // This one never reaches the log.
+    expect send("b STOP 2 18000") == ""
+    expect send("c STOP 2 19000") == "c OK\n"
+
+    // Nor does this one, but the first is still there.
+    expect send("d STOP 1 4500") == ""
+    expect send("e STOP 1 9000") == ""
+    expect send("f STOP 1 10000") == "f ERR CLOCK\n"
+    expect send("g START 1 0") == "g OK\n"
+    expect send("h HIT 1 1:P:5000") == "h OK 0\n"
+    expect send("r RESULT 1") == "r OK 1 7 1 STOPPED 3 1:5.00:PAD:1:OK\n"
+
+    mend_disk()
+    expect send("i {each("VOID 2", "STOP 1 9000")}") == "i OK\n"
+    break_disk_after(0)
+    expect send("j STOP 1 9000") == "j OK\n"
+  })
+}
+
+test "a STOP that found the disk full leaves no doubt" {
+  scenarios.run(main, () => {
+    swim_a_heat()
+    set_disk_fault(:full)
+    expect send("a STOP 1 4000") == ""
+    expect send("b STOP 1 9000") == "b OK\n"
   })
 }
 

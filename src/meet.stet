@@ -344,6 +344,14 @@ pub fn Meet.close(edit self, event: Event, closing: Closing) fails Refusal {
   @closings.insert(event, closing)
 }
 
+// R24. Changes nothing, but has the store write the run's row.
+pub fn Meet.save_again(edit self, number: RunNumber) fails Refusal {
+  claim every any_run: RunNumber { identical(@find(any_run), (old self).find(any_run)) }
+  claim identical(@readings, old @readings) and identical(@closings, old @closings)
+
+  @runs.put(number, @run(number))
+}
+
 // A repeat leaves the run as it was, and then nothing is written to the disk.
 fn Meet.edit_run(edit self, number: RunNumber, make_edit: fn(edit Run) fails Refusal)
     fails Refusal {
