@@ -552,3 +552,28 @@ test "whatever the disk does, a stop stamp that got OK gives way only to a later
     }
   })
 }
+
+test "a meet whose logs were emptied after a clean stop doesn't begin again" {
+  scenarios.run(main, () => {
+    expect send("a ARM 1 7 1 1 20000") == "a OK\n"
+    send_sigterm()
+    for log in ["data/state.0", "data/state.1"] { scenarios.write_file(log, "") }
+
+    since = checkpoint()
+    start([])
+    expect since.exit_codes() == [4]
+  })
+}
+
+test "a meet that has lost only its unused log opens, and isn't said to have no data" {
+  scenarios.run(main, () => {
+    expect send("a ARM 1 7 1 1 20000") == "a OK\n"
+    send_sigterm()
+    scenarios.remove_file("data/state.0")
+
+    since = checkpoint()
+    start([])
+    expect send("s STATUS") == "s OK 2 1\n"
+    expect not since.was_logged("no data")
+  })
+}
