@@ -577,3 +577,72 @@ test "a meet that has lost only its unused log opens, and isn't said to have no 
     expect not since.was_logged("no data")
   })
 }
+
+// Removes a log, cuts it or fills it with zeros, or else leaves it alone. Returns whether it's
+// whole.
+fn damage_log(edit rng: random.Rng, path: Str) -> Bool {
+  whole = scenarios.read_file_bytes(path) else panic("a meet has both logs")
+  match rng.below(6) {
+    0 => scenarios.remove_file(path)
+    1 => scenarios.write_file(path, "")
+    2 => scenarios.write_file(path, whole.first_items(1 + rng.below(2)))
+    3 => scenarios.write_file(path, whole.first_items(rng.below(130)))
+    4 => scenarios.write_file(path, List.filled([1, 64, 65, whole.size][rng.below(4)], u8(0)))
+    else => {}
+  }
+
+  scenarios.read_file_bytes(path) == whole
+}
+
+test "whatever its logs have lost, a meet opens whole and with no warning, or exits with 4" (
+  seed: u64,
+) {
+  set_time_limit(120s)
+  scenarios.run(main, () => {
+    var rng = random.new(seed)
+    expect send("a ARM 1 7 1 1 20000") == "a OK\n"
+
+    // A start after a kill moves the meet to the other log.
+    for _ in 0..rng.below(3) { restart_somehow(edit rng) }
+    if rng.below(3) == 0 { kill() } else { send_sigterm() }
+    is_first_whole = damage_log(edit rng, "data/state.0")
+    is_second_whole = damage_log(edit rng, "data/state.1")
+
+    // A start that's refused mustn't leave a folder that the next one takes for new.
+    for _ in 0..2 {
+      since = checkpoint()
+      start([])
+      if scenarios.program_is_running() {
+        expect send("s STATUS") == "s OK 2 1\n"
+        expect not since.was_logged("no data")
+        send_sigterm()
+      } else {
+        expect since.exit_codes() == [4] and not (is_first_whole and is_second_whole)
+      }
+    }
+  })
+}
+
+test "whatever fails while a server creates its folder, the next one starts" {
+  scenarios.run(main, autostart: false, () => {
+    simulate(() => {
+      start([])
+      wait(1s)  // `start` can return before a server that's held up is listening.
+    })
+
+    start([])
+    expect send("a ARM 1 7 1 1 20000") == "a OK\n"
+  })
+}
+
+test "a server that gets only part of the way through creating its folder starts the next time" {
+  scenarios.run(main, autostart: false, () => {
+    since = checkpoint()
+    break_disk_after(each(0..50))
+    start([])
+    if scenarios.program_is_running() { kill() } else { expect since.exit_codes() == [1] }
+    mend_disk()
+    start([])
+    expect send("a ARM 1 7 1 1 20000") == "a OK\n"
+  })
+}
