@@ -23,10 +23,12 @@
     stamp in the first place.
 11. Two races that aren't void never overlap on the pool clock.
 12. A stop stamp that got OK is replaced only by a STOP that arrives later, even on a failing disk.
+13. A meet that was stopped cleanly never opens as a new one because its logs were emptied.
 
 ## Other rules
 - PORT and DATA both have to be set, or the server exits with 2. It exits with 3 if another server
-  is using the folder, and with 4 if the saved meet is damaged.
+  is using the folder, and with 4 if the saved meet is damaged or both of its logs are empty or
+  gone. But after a kill, a log that was cut short can open without its last changes.
 - An empty folder always begins a new meet. The store's log then advises setting DATA_THERE, but
   that has no effect here.
 - While changes can't be saved, the server logs each failure. What it still answers (R24) comes from

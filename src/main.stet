@@ -7,6 +7,7 @@ import system
 import tasks
 import server/rules
 import server/saved_state
+import ./data_folder
 import ./doubts { DoubtfulRuns, Doubts }
 import ./fields { RunNumber, Stamp }
 import ./meet { database }
@@ -161,6 +162,7 @@ FixedSettings is Env {
 fn main() {
   system.private_file_modes()
   (port, folder) = read_settings()
+  data_folder.prepare(folder)
   with Env = FixedSettings {} {
     with saved_state.Store = database.open_in(folder), Doubts = DoubtfulRuns() {
       database.upkeep().run(() => serve_until_stopped(port))
