@@ -646,3 +646,17 @@ test "a server that gets only part of the way through creating its folder starts
     expect send("a ARM 1 7 1 1 20000") == "a OK\n"
   })
 }
+
+test "with DATA_THERE=1, a mistyped DATA begins no meet" {
+  scenarios.run(main, () => {
+    expect send("a ARM 1 7 1 1 20000") == "a OK\n"
+    send_sigterm()
+
+    since = checkpoint()
+    start(["DATA_THERE=1", "DATA=dtaa"])
+    expect since.exit_codes() == [2] and since.was_logged("holds no meet")
+
+    start(["DATA=data"])
+    expect send("s STATUS") == "s OK 2 1\n"
+  })
+}
