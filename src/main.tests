@@ -611,7 +611,7 @@ test "whatever its logs have lost, a meet opens whole and with no warning, or ex
     // A start that's refused mustn't leave a folder that the next one takes for new.
     for _ in 0..2 {
       since = checkpoint()
-      start([])
+      start(["DATA_THERE={rng.below(2)}"])
       if scenarios.program_is_running() {
         expect send("s STATUS") == "s OK 2 1\n"
         expect not since.was_logged("no data")
@@ -658,5 +658,36 @@ test "with DATA_THERE=1, a mistyped DATA begins no meet" {
 
     start(["DATA=data"])
     expect send("s STATUS") == "s OK 2 1\n"
+  })
+}
+
+// Each of these is what DATA can name when it has no meet: nothing, a folder with other files, or
+// one that a server had only begun to create.
+const folders_without_a_meet: List<List<Text>> = [
+  [],
+  ["data/notes.txt"],
+  ["data/inner/state.0"],
+  ["data/state.0"],
+  ["data/state.0", "data/state.1"],
+]
+
+test "a folder with no meet begins one just if DATA_THERE is unset or off, and is otherwise untouched" {
+  scenarios.run(main, autostart: false, () => {
+    for path in folders_without_a_meet[each(0..5)] { scenarios.write_file(path, "") }
+    files = scenarios.main_host().edit_disk(disk => disk.files.keys())
+    value = each("unset", "0", "1", "yes", "typo")
+    since = checkpoint()
+    start(if value == "unset" { [] } else { ["DATA_THERE={value}"] })
+    if value is "unset" | "0" {
+      expect send("s STATUS") == "s OK 1 -\n"
+
+      // From then on the log's advice can be followed, even before the first run.
+      if each(true, false) { kill() }
+      start(["DATA_THERE=1"])
+      expect send("s STATUS") == "s OK 1 -\n"
+    } else {
+      expect since.exit_codes() == [2] and since.was_logged("DATA_THERE")
+      expect scenarios.main_host().edit_disk(disk => disk.files.keys()) == files
+    }
   })
 }
