@@ -29,8 +29,8 @@
 - PORT and DATA both have to be set, or the server exits with 2. It exits with 3 if another server
   is using the folder, and with 4 if the saved meet is damaged or both of its logs are empty or
   gone. But after a kill, a log that was cut short can open without its last changes.
-- An empty folder always begins a new meet. The store's log then advises setting DATA_THERE, but
-  that has no effect here.
+- DATA_THERE may also be true, yes or on, and is off if it's 0, false, no or off. With a value that
+  isn't a yes or a no, the server exits with 2.
 - While changes can't be saved, the server logs each failure. What it still answers (R24) comes from
   what was last saved. So an unanswered RULE can come back at a restart, even if a repeat of the
   lane's earlier RULE has got OK since.

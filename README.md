@@ -10,8 +10,18 @@ protocol, and NOTES.md the rules that must always hold.
     stet build
     PORT=9000 DATA=data tmp/main
 
-It listens on 127.0.0.1, keeps one meet in the folder DATA, and stops on SIGTERM or SIGINT. To swim
-a heat, run this in bash:
+It listens on 127.0.0.1, keeps one meet in the folder DATA, and stops on SIGTERM or SIGINT. A new
+folder begins a new meet. So once the meet has begun, set DATA_THERE=1 too, and a mistyped DATA
+can't begin another.
+
+| Exit code | Why |
+|-|-|
+| 2 | A setting is missing or wrong, or DATA_THERE=1 and DATA holds no meet |
+| 3 | Another server is using the folder |
+| 4 | The saved meet is damaged, or its logs (state.0 and state.1) were emptied or removed |
+| 1 | Another failure, which the log gives |
+
+To swim a heat, run this in bash:
 
     exec 3<>/dev/udp/127.0.0.1/9000
     ask() { echo "$*" >&3; head -n 1 <&3; }
@@ -99,8 +109,8 @@ signed or voided. A stamp that has been replaced gets STALE, since it may be a l
 - The server sends nothing but replies. A request gets one at most, which goes to its sender. A
   command that changes the meet gets no OK until the store has returned from making the change.
 - A repeat or a refused command is answered without asking the store to save anything.
-- Neither the server's code nor its libraries read the environment, except where PORT and DATA are
-  read. Stet's runtime, which reads its own STET_ variables, is outside this proof.
+- Neither the server's code nor its libraries read the environment, except where PORT, DATA and
+  DATA_THERE are read. Stet's runtime, which reads its own STET_ variables, is outside this proof.
 
 ## Where the proofs stop
 - They begin with a request that has been parsed, and end with the text of its OK or the reason for

@@ -8,8 +8,8 @@ import system { Path }
 // run.
 const log_header_size = 64
 
-// Fails if the folder has lost its meet. Otherwise, readies it for the store.
-pub fn prepare(folder: Path) {
+// Fails if the folder has lost its meet, or has none and must. Otherwise, readies it for the store.
+pub fn prepare(folder: Path, must_hold_meet: Bool) {
   // The store writes state.repeats once a log is on disk, and state.end at a clean stop. They're
   // looked for first, since another server may be creating the folder.
   had_meet = io.exists("{folder}/state.repeats") or io.exists("{folder}/state.end")
@@ -20,6 +20,12 @@ pub fn prepare(folder: Path) {
     fail error.failed(
       "DATA held a meet, but state.0 and state.1 are now empty or missing. Restore a backup, or use a new folder for a new meet",
       :damaged,
+      :app,
+    )
+  } else if must_hold_meet {
+    fail error.failed(
+      "DATA holds no meet, and DATA_THERE is set. Check DATA, or unset DATA_THERE to begin a new meet",
+      :setting,
       :app,
     )
   }

@@ -22,7 +22,7 @@ const max_datagram_size = 65_536
 claim never uses Udp.send
 claim never uses Udp.reply except [answer]
 
-// It reads no variable but PORT and DATA, and nor do the libraries that it calls.
+// It reads no variable but PORT, DATA and DATA_THERE, and nor do the libraries that it calls.
 claim never uses settings except [read_settings]
 
 data Datagram { sender: net.Peer, bytes: List<u8> }
@@ -131,10 +131,11 @@ fn serve_until_stopped(port: net.Port) {
   tasks.cancel_when(() => serve(socket), () => { _ = Signal.wait_for_term() })
 }
 
-fn read_settings() -> (net.Port, system.Path) {
+fn read_settings() -> (net.Port, system.Path, Bool) {
   port = settings.port("PORT") else fail settings.invalid("PORT", "isn't set")
   folder = settings.path("DATA") else fail settings.invalid("DATA", "isn't set")
-  (port, folder)
+  must_hold_meet = settings.bool("DATA_THERE") else false
+  (port, folder, must_hold_meet)
 }
 
 // The store has settings of its own, which the spec doesn't allow. It's given this in place of the
@@ -161,8 +162,8 @@ FixedSettings is Env {
 // other failure.
 fn main() {
   system.private_file_modes()
-  (port, folder) = read_settings()
-  data_folder.prepare(folder)
+  (port, folder, must_hold_meet) = read_settings()
+  data_folder.prepare(folder, must_hold_meet)
   with Env = FixedSettings {} {
     with saved_state.Store = database.open_in(folder), Doubts = DoubtfulRuns() {
       database.upkeep().run(() => serve_until_stopped(port))

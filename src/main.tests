@@ -85,8 +85,8 @@ test "an armed run survives a power failure" {
   })
 }
 
-test "no variable but PORT and DATA can keep the server from starting" {
-  stray = each("DATA_THERE=1", "DATA_THERE=yes", "BACKUP_MAX_LAG=weekly")
+test "no variable but PORT, DATA and DATA_THERE can keep the server from starting" {
+  stray = each("BACKUP_SENT=maybe", "BACKUP_MAX_LAG=weekly")
   scenarios.run(main, settings: [stray], () => { expect send("a ARM 1 7 1 1,2 20000") == "a OK\n" })
 }
 
