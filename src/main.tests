@@ -72,6 +72,15 @@ test "the owner's example of a correction" {
     expect send("d6 RESULT 3\n") == "d6 OK 3 8 1 STOPPED 5 3:30.50:PAD:1:OK 4:41.23:PAD:2:OK\n"
     expect send("d7 STOP 3 241229\n") == "d7 OK\n"
     expect send("d8 STANDINGS 8 1\n") == "d8 OK 8 OPEN 7 2 1:3:30.50:PAD:1:OK 1:4:-:NONE:-:CHECK\n"
+
+    expect send("e1 STOP 3 3400000\n") == "e1 OK\n"
+    expect send("e2 FINAL 3 7\n") == "e2 OK\n"
+    expect send("e3 STOP 3 241000\n") == "e3 ERR STATE\n"
+    expect send("e4 STOP 3 340000\n") == "e4 OK\n"
+    expect send("e5 ARM 4 9 1 1 20000\n") == "e5 OK\n"
+    expect send("e6 START 4 340001\n") == "e6 OK\n"
+    expect send("e7 VOID 4\n") == "e7 OK\n"
+    expect send("e8 CLOSE 9 3 0\n") == "e8 OK\n"
   })
 }
 

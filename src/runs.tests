@@ -124,3 +124,24 @@ test "a run is corrected ten times at most, and the checks come in order" {
     STOP 2 401 => OK
     """)
 }
+
+test "a signed run whose STOP was too late doesn't halt the meet" {
+  play_new_meet("""
+    ARM 1 7 1 1,2 20000 => OK
+    START 1 100000 => OK
+    HIT 1 1:P:130000 2:P:141000 => OK 2
+    STOP 1 3400000 => OK
+    FINAL 1 4 => OK
+    {each("CLOSE 7 6 1", "FINAL 1 4")} => OK
+    ARM 2 8 1 1 20000 => OK
+    START 2 400000 => ERR CLOCK
+    STOP 1 340000 => OK
+    STOP 1 340000 => OK
+    STOP 1 3400000 => ERR STATE
+    FINAL 1 4 => OK
+    RESULT 1 => OK 1 7 1 FINAL 4 1:30.00:PAD:1:OK 2:41.00:PAD:2:OK
+    CLOSE 7 6 1 => OK
+    START 2 340000 => ERR CLOCK
+    START 2 400000 => OK
+    """)
+}
