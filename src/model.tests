@@ -10,6 +10,8 @@ data ModelRun {
   stop: Int? = none,
   // The stamp of each accepted STOP.
   stops: List<Int> = [],
+  // How many of those came once it was final.
+  signed_stops: Int = 0,
   readings: List<Text> = [],
   // The fields of each accepted RULE: run, version, lane and value.
   rules: List<List<Text>> = [],
@@ -168,6 +170,7 @@ fn ModelRun.ask_start(edit self, stamp: Int, stops: [Int]) -> Text {
 
 fn ModelRun.ask_stop(edit self, stamp: Int, later_starts: [Int]) -> Text {
   if @stop == stamp { return "OK" }
+  if @state == "FINAL" { return @ask_stop_when_final(stamp) }
   if @state != "RUNNING" and @state != "STOPPED" { return "ERR STATE" }
   if not (@start is some(start) and start < stamp <= start + 7_200_000) { return "ERR CLOCK" }
   if @state == "STOPPED" {
@@ -179,6 +182,16 @@ fn ModelRun.ask_stop(edit self, stamp: Int, later_starts: [Int]) -> Text {
   @stops.push(stamp)
   @stop = stamp
   @state = "STOPPED"
+  "OK"
+}
+
+fn ModelRun.ask_stop_when_final(edit self, stamp: Int) -> Text {
+  is_inside = @start is some(start) and @stop is some(stop) and start < stamp < stop
+  if not is_inside or @stops.has(stamp) or @stops.size == 1 + 10 { return "ERR STATE" }
+  if ModelRun { ..self, stop: stamp }.entries() != @entries() { return "ERR STATE" }
+  @stops.push(stamp)
+  @stop = stamp
+  @signed_stops += 1
   "OK"
 }
 
@@ -218,7 +231,7 @@ fn ModelRun.ask_void(edit self) -> Text {
 fn ModelRun.lanes(self) -> List<Text> { @arm[3].split(',').map(lane => "{lane}") }
 
 fn ModelRun.version(self) -> Int {
-  Int(@start is not none) + @stops.size + @readings.size + @rules.size
+  Int(@start is not none) + @stops.size - @signed_stops + @readings.size + @rules.size
 }
 
 fn ModelRun.time(self, lane: Str, source: Str) -> Int? {

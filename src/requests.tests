@@ -114,3 +114,43 @@ test "P10: a corrected run shows what it would have if it had been stopped there
   expect shown_after(edit rng, hits, stops[..last + 1])
     == shown_after(edit rng, hits, [stops[last]])
 }
+
+test "a signed run takes just the STOPs that the model does, and nothing that it shows moves" (
+  seed: u64,
+) {
+  var rng = random.new(seed), state = Meet(), model = Model()
+  var requests: List<Text> = ["ARM 1 7 1 0,1,2 100", "START 1 1000"]
+  for _ in 0..rng.below(10) { requests.push(random_hit(edit rng, 1)) }
+  stamps: List<Int> = [
+    999, 1_000, 1_001, 1_100, 1_109, 1_110, 1_400, 1_401, 1_700, 1_701, 2_000, 2_001,
+  ] + List.filled_by(8, i => 3_000 + i)
+  for _ in 0..rng.below(16) { requests.push("STOP 1 {stamps[rng.below(stamps.size)]}") }
+  requests.push("STOP 1 9000")
+  for request in requests { expect ask(edit state, request) == model.ask(request) }
+
+  for lane, entry in model.ask("RESULT 1").words().list()[6..] {
+    if entry.ends_with("CHECK") {
+      request = "RULE 1 {model.version(1)} {lane} 500"
+      expect ask(edit state, request) == model.ask(request)
+    }
+  }
+
+  final = "FINAL 1 {model.version(1)}"
+  expect ask(edit state, final) == "OK" and model.ask(final) == "OK"
+  if rng.below(2) == 0 {
+    expect ask(edit state, "CLOSE 7 {model.event_version(7)} 1") == "OK"
+  }
+
+  queries = ["RESULT 1", "HEATS 7 1", "STANDINGS 7 1"]
+  signed = queries.map(query => ask(edit state, query))
+  for _ in 0..30 {
+    stop = "STOP 1 {stamps[rng.below(stamps.size)]}"
+    expect "{stop} => {ask(edit state, stop)}" == "{stop} => {model.ask(stop)}"
+    expect queries.map(query => ask(edit state, query)) == signed
+  }
+
+  // The next race can start just after the stamp that stands.
+  for request in ["ARM 2 8 1 1 100"] + stamps.map(stamp => "START 2 {stamp}") {
+    expect "{request} => {ask(edit state, request)}" == "{request} => {model.ask(request)}"
+  }
+}
