@@ -41,7 +41,11 @@ result, read the event's standings and close it:
 The standings are `g OK 7 OPEN 7 2 1:1:30.12:PAD:1:OK 1:2:30.12:MEAN:1:OK`, at version 7.
 
 A STOP with the wrong stamp is put right by sending STOP again, up to ten times, until the run is
-signed or voided. A stamp that has been replaced gets STALE, since it may be a late copy.
+signed or voided. A stamp that has been replaced gets STALE, since it may be a late copy. A signed
+run can still take an earlier stamp as one of those ten, if its result stays exactly the same. So
+if START gets CLOCK because the last STOP was too late, send that STOP again with the right stamp.
+
+An event that was canceled is closed with a count of 0, once its runs have been voided.
 
 ## What's proved
 **Results** (src/timing.stet and src/results.stet)

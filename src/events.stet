@@ -42,3 +42,57 @@ pub fn latest_runs(take event_runs: EventRuns) -> EventRuns {
   latest.dedup_by(((_, run)) => run.setup.heat)
   latest
 }
+
+// Whether both lists have the same runs in the same order, as far as HEATS shows them.
+pub spec fn are_listed_alike(a: [(RunNumber, Run)], b: [(RunNumber, Run)]) -> Bool {
+  a.size == b.size and every i in 0..a.size { is_listed_as(a[i], b[i]) }
+}
+
+spec fn is_listed_as(a: (RunNumber, Run), b: (RunNumber, Run)) -> Bool {
+  a.0 == b.0 and a.1.setup.heat == b.1.setup.heat and a.1.phase == b.1.phase
+}
+
+pub proof fn same_runs_give_same_heats(a: EventRuns, b: EventRuns) {
+  require are_listed_alike(a, b)
+  require every i in 0..a.size, j in 0..a.size {
+    if a[i].0 == a[j].0 { i == j }
+  }
+
+  claim are_listed_alike(latest_runs(a), latest_runs(b))
+
+  spec heats_a = latest_runs(a)
+  spec heats_b = latest_runs(b)
+  prove every x in heats_a {
+    any y in heats_b { is_listed_as(x, y) }
+  }
+
+  prove every y in heats_b {
+    any x in heats_a { is_listed_as(x, y) }
+  }
+
+  same_heats_come_in_one_order(heats_a, heats_b)
+}
+
+proof fn same_heats_come_in_one_order(a: [(RunNumber, Run)], b: [(RunNumber, Run)]) {
+  require is_by_heat(a), is_by_heat(b)
+  require every x in a {
+    any y in b { is_listed_as(x, y) }
+  }
+
+  require every y in b {
+    any x in a { is_listed_as(x, y) }
+  }
+
+  claim are_listed_alike(a, b)
+
+  if a.size > 0 and b.size > 0 {
+    prove is_listed_as(a[a.size - 1], b[b.size - 1])
+    same_heats_come_in_one_order(a[..a.size - 1], b[..b.size - 1])
+  }
+}
+
+spec fn is_by_heat(listed: [(RunNumber, Run)]) -> Bool {
+  every j in 0..listed.size {
+    every i in 0..j { listed[i].1.setup.heat < listed[j].1.setup.heat }
+  }
+}

@@ -436,6 +436,34 @@ test "when a correction races the referee's signature, just one of them is accep
   })
 }
 
+test "whatever fails, a signed run's correction that got OK is kept, and its event shows the same" {
+  scenarios.run(main, () => {
+    sign_a_heat()
+    expect send("c CLOSE 7 5 1") == "c OK\n"
+    expect send("a ARM 2 8 1 1 1000") == "a OK\n"
+    reply = simulate(() => send("s STOP 1 6000"))
+    expect reply == "s OK\n" or reply == ""
+    if reply == "" { expect send("again STOP 1 6000") == "again OK\n" }
+
+    power_loss()
+    start([])
+    expect send("late STOP 1 9000") == "late ERR STATE\n"
+    expect send("r STANDINGS 7 1") == "r OK 7 CLOSED 5 1 1:1:5.00:PAD:1:OK\n"
+    expect send("b START 2 6000") == "b ERR CLOCK\n"
+    expect send("d START 2 6001") == "d OK\n"
+  })
+}
+
+test "when two corrections of a signed run race, the earlier stamp stands" {
+  scenarios.run(main, () => {
+    sign_a_heat()
+    replies = send_together(["x STOP 1 6000", "y STOP 1 7000"])
+    expect replies[0] == "x OK\n" and replies[1] is "y OK\n" | "y ERR STATE\n"
+    expect held_stop(1, [6_000, 7_000, 9_000]) == 6_000
+    expect send("r RESULT 1") == "r OK 1 7 1 FINAL 3 1:5.00:PAD:1:OK\n"
+  })
+}
+
 // Lets this many writes, syncs and truncations work, and fails all that follow. So a change can
 // reach the log, and then be neither synced nor taken out again.
 fn break_disk_after(changes: Size) {

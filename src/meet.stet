@@ -223,7 +223,7 @@ pub fn Meet.hit(edit self, number: RunNumber, given: [Reading]) -> Size fails Re
   fresh.size
 }
 
-// R5 and R23
+// R5, R23 and R25
 pub fn Meet.stop(edit self, number: RunNumber, stamp: Stamp) fails Refusal {
   claim if fails { identical(self, old self) }
   claim match (old self).verdict_on_stop(number, stamp) {
@@ -232,7 +232,7 @@ pub fn Meet.stop(edit self, number: RunNumber, stamp: Stamp) fails Refusal {
     :accepted => succeeds
       and (old @runs).row(number) is some(was)
       and @only_edited_run(old self, number) is some(now)
-      and now.phase is :stopped
+      and now.phase == (if was.phase is :final { :final } else { :stopped })
       and now.start_stamp == was.start_stamp
       and now.stop_stamp == stamp
       and now.replaced_stops
@@ -241,13 +241,28 @@ pub fn Meet.stop(edit self, number: RunNumber, stamp: Stamp) fails Refusal {
         } else {
           was.replaced_stops
         }
-      and now.version == was.version + 1
+      and now.version == was.version + Int(was.phase is not :final)
       and now.has_rules_of(was)
   }
 
-  if @run(number).is_corrected_by(stamp) {
+  // A signed result stays as it is.
+  claim if (old @runs).row(number) is some(signed) and signed.phase is :final {
+    @runs.row(number) is some(kept)
+      and results.entries(number, kept, @readings) == results.entries(number, signed, @readings)
+  }
+
+  named = @run(number)
+  if named.is_corrected_by(stamp) {
     overlaps_later_race = @has_later_start_by(number, stamp)
     @edit_run(number, run => run.correct_stop(stamp, overlaps_later_race))
+  } else if named.phase is :final and named.stop_stamp != stamp {
+    var shortened = copy named
+    shortened.shorten(stamp)
+    if results.entries(number, shortened, @readings) != results.entries(number, named, @readings) {
+      fail :state
+    }
+
+    @runs.put(number, shortened)
   } else {
     @edit_run(number, run => run.stop(stamp))
   }

@@ -227,8 +227,10 @@ fn rule_broken_in(before: Meet, make_edit: fn(edit Meet) fails Refusal) -> Text 
   if tx.broken_rule is some(rule) { "{rule.text()}" } else { "none" }
 }
 
-test "the store refuses to change a final run" {
-  rule = "a final run never changes"
+test "the store refuses to change a final run, but for an earlier stop that shows the same" {
+  rule = "a final run's result never changes"
+  expect broken_rule(state => state.edit_run(1, run => run.shorten(190))) == "none"
+  expect broken_rule(state => state.edit_run(1, run => run.shorten(189))) == rule
   expect broken_rule(state => state.edit_run(4, run => run.count_new_readings(1))) == "none"
   expect broken_rule(state => state.edit_run(1, run => run.count_new_readings(1))) == rule
   expect broken_rule(state => state.runs.remove(1)) == rule
@@ -264,7 +266,7 @@ test "the store refuses to take a run back, or to let it skip a phase" {
   }) == rule
 }
 
-test "the store lets a stop stamp change only by one correction, of a run that stays stopped" {
+test "the store lets a stop stamp change only by one correction, of a run that keeps its phase" {
   rule = "a run only goes forward"
   expect broken_rule(state => state.stop(3, 401)) == "none"
   expect broken_rule(state => {
@@ -293,7 +295,7 @@ test "the store refuses to sign a result with a lane to check, or one that nobod
   }) == rule
 }
 
-test "the store refuses to reopen a closed event, or to change its runs" {
+test "the store refuses to reopen a closed event, or to change its results" {
   var closed = Meet()
   play(edit closed, """
     ARM 1 7 1 1 50 => OK
@@ -314,7 +316,8 @@ test "the store refuses to reopen a closed event, or to change its runs" {
   expect rule_broken_in(closed, state => state.closings.put(7, Closing { version: 7, count: 2 }))
     == stays
 
-  stands = "a closed event's runs never change"
+  stands = "a closed event's results never change"
+  expect rule_broken_in(closed, state => state.stop(1, 190)) == "none"
   expect rule_broken_in(closed, state => state.runs.put(3, Run(setup))) == stands
   expect rule_broken_in(closed, state => state.edit_run(2, run => run.count_new_readings(1)))
     == stands

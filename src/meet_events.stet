@@ -62,7 +62,7 @@ spec fn Meet.runs_below(self, event: Event, end: Int) -> [(RunNumber, Run)] {
 
 // ## What the referee relies on
 
-// Whether each run and its entries are as they were in `before`, unless it has moved its event's
+// Whether each run shows what it did in `before`, unless it has moved its event's
 // version, and each event that was closed still is, with the same runs. `rules` has every change
 // keep to this.
 spec fn Meet.keeps_events_of(self, before: Meet) -> Bool {
@@ -80,10 +80,8 @@ spec fn Meet.keeps_events_of(self, before: Meet) -> Bool {
 }
 
 spec fn Meet.shows_run_as_in(self, before: Meet, number: RunNumber) -> Bool {
-  identical(@find(number), before.find(number))
-    and if @find(number) is some(run) and run.phase is not :void {
-      results.entries(number, run, @readings) == results.entries(number, run, before.readings)
-    }
+  was = before.find(number) else return @find(number) is none
+  @find(number) is some(now) and standings.show_alike(number, now, @readings, was, before.readings)
 }
 
 // What holds across one change holds across any number of them.
@@ -98,16 +96,21 @@ pub proof fn one_version_has_one_standings(before: Meet, after: Meet, event: Eve
   require after.keeps_events_of(before), before.is_valid(), before.has_event(event)
   claim after.event_version(event) >= before.event_version(event)
   claim if after.event_version(event) == before.event_version(event) {
-    identical(after.runs_of(event), before.runs_of(event))
+    events.are_listed_alike(
+      events.latest_runs(after.runs_of(event)),
+      events.latest_runs(before.runs_of(event)),
+    )
       and standings.rank(after.runs_of(event), after.readings)
         == standings.rank(before.runs_of(event), before.readings)
   }
 
   versions_only_rise(before, after, event, 5_001)
   if after.event_version(event) == before.event_version(event) {
+    events.same_runs_give_same_heats(after.runs_of(event), before.runs_of(event))
     standings.same_entries_give_same_standings(
-      before.runs_of(event),
+      after.runs_of(event),
       after.readings,
+      before.runs_of(event),
       before.readings,
     )
   }
@@ -127,7 +130,7 @@ proof fn versions_only_rise(before: Meet, after: Meet, event: Event, end: Int) {
   spec now = range_list(1, end).sum(number => events.changes_to(after.run_in(event, number)))
   claim now >= was
   claim if now == was {
-    identical(after.runs_below(event, end), before.runs_below(event, end))
+    events.are_listed_alike(after.runs_below(event, end), before.runs_below(event, end))
       and every (number, _) in before.runs_below(event, end) {
         after.shows_run_as_in(before, number)
       }

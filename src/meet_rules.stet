@@ -5,8 +5,16 @@ pub Meet is saved_state.Stored {
   // This runs after every change, and nothing is saved if a rule is broken. A result depends only
   // on its run's row and readings, so together they keep an official one as it is (P7).
   fn rules(before: Meet, after: Meet, edit tx: saved_state.Tx) {
-    final_runs_stand = after.runs.all_old_rows(before.runs, run => run.phase is not :final)
-    kept_final_runs = tx.keeps_rule("a final run never changes", final_runs_stand)
+    final_runs_stand = after.runs.all_changes(before.runs, (number, old_run, new_run) => {
+      was = old_run else return true
+      was.phase is not :final
+        or (new_run is some(now)
+          and only_shortens(was, now)
+          and results.entries(number, now, after.readings)
+            == results.entries(number, was, before.readings))
+    })
+
+    kept_final_runs = tx.keeps_rule("a final run's result never changes", final_runs_stand)
     proved require kept_final_runs
 
     // This is what lets FINAL tell that a reading came in after the referee looked (R13).
@@ -30,9 +38,11 @@ pub Meet is saved_state.Stored {
       tx.keeps_rule("a run's stamps and rulings change only with its version", edits_move_version)
     proved require kept_edits
 
-    finals_were_ready = after.runs.all_changes(before.runs, (number, _, now) => {
+    finals_were_ready = after.runs.all_changes(before.runs, (number, was, now) => {
       run = now else return true
-      run.phase is not :final or before.is_ready_to_sign(number, run.version)
+      run.phase is not :final
+        or was?.phase == :final
+        or before.is_ready_to_sign(number, run.version)
     })
 
     kept_review =
@@ -44,12 +54,12 @@ pub Meet is saved_state.Stored {
     kept_closings = tx.keeps_rule("a closed event stays closed", closings_stand)
     proved require kept_closings
 
-    closed_runs_stand = after.runs.all_changes(before.runs, (_, _, now) => {
-      run = now else return true
-      not after.is_closed(run.setup.event)
+    closed_runs_stand = after.runs.all_changes(before.runs, (_, old_run, new_run) => {
+      now = new_run else return true
+      not after.is_closed(now.setup.event) or (old_run is some(was) and only_shortens(was, now))
     })
 
-    tx.guard_rule("a closed event's runs never change", closed_runs_stand)
+    tx.guard_rule("a closed event's results never change", closed_runs_stand)
 
     // The rest is proved for every change, and doesn't run.
     if not tx.skips_proof {
@@ -82,22 +92,38 @@ fn keeps_stop(was: Run, now: Run) -> Bool {
     and now.replaced_stops == was.replaced_stops
 }
 
-// R23. A stopped run gets a stop stamp that it has never had, and remembers the old one.
+// R23 and R25. A stopped or final run gets a stop stamp that it has never had, and remembers the
+// old one.
 fn corrects_stop(was: Run, now: Run) -> Bool {
-  was.phase is :stopped
-    and now.phase is :stopped
+  was.phase is :stopped | :final
+    and now.phase == was.phase
     and was.stop_stamp is some(replaced)
     and now.replaced_stops == was.replaced_stops + [replaced]
     and now.stop_stamp is some(stop)
     and not now.replaced_stops.has(stop)
 }
 
-// R12. The version never falls, and it rises if a stamp or a ruling changes.
+// R25. A final run gets an earlier stop stamp, and keeps all that its result is otherwise made
+// from.
+fn only_shortens(was: Run, now: Run) -> Bool {
+  was.phase is :final
+    and now.phase is :final
+    and now.setup == was.setup
+    and now.version == was.version
+    and now.has_rules_of(was)
+    and now.start_stamp == was.start_stamp
+    and was.stop_stamp is some(replaced)
+    and now.stop_stamp is some(stop)
+    and stop < replaced
+}
+
+// R12. The version never falls, and it rises if a stamp or a ruling changes, except under R25.
 fn moves_version(old_run: Run?, new_run: Run?) -> Bool {
   was = old_run else return true
   now = new_run else return true
   now.version > was.version
     or (now.version == was.version and now.has_stamps_of(was) and now.has_rules_of(was))
+    or only_shortens(was, now)
 }
 
 // Both of those, for every run.

@@ -53,11 +53,18 @@ pub spec fn Meet.verdict_on_hit(self, number: RunNumber, given: [Reading]) -> Ve
   }
 }
 
-// R5 and R23
+// R5, R23 and R25
 pub spec fn Meet.verdict_on_stop(self, number: RunNumber, stamp: Stamp) -> Verdict {
   match @find(number) {
     none => :refused(:no_run)
     some(run) if run.stop_stamp == stamp => :repeat
+    some(run)
+      if run.phase is :final
+        and run.cut_at(stamp) is some(cut)
+        and not run.replaced_stops.has(stamp)
+        and run.replaced_stops.size < 10
+        and results.entries(number, cut, @readings) == results.entries(number, run, @readings) =>
+          :accepted
     some(run) if run.phase is not :running | :stopped => :refused(:state)
     some(run) if run.start_stamp is some(start) and not (1 <= stamp - start <= 7_200_000) =>
       :refused(:clock)

@@ -73,25 +73,28 @@ pub fn run_command(edit state: Meet, command: Command) -> Text fails Refusal {
         == ((old state).find(number)?.ruling(lane) else :auto)
   }
 
-  // R18. Each change to a run counts towards its event's version, and nothing else does.
+  // R18. Each change to a run counts towards its event's version, unless the run was final (R25).
+  // Nothing else does.
   claim if (old state).is_valid() {
     every number: RunNumber {
       (was, now) = ((old state).find(number), state.find(number))
       rise = events.changes_to(now) - events.changes_to(was)
-      if named_run(command) == number and verdict(old state, command) is :accepted {
+      if named_run(command) != number or verdict(old state, command) is not :accepted {
+        identical(now, was)
+      } else if was?.phase == :final {
+        command is :stop(_, _) and rise == 0
+      } else {
         rise > 0
           and rise
             == Int(command is :arm(_, _) | :final(_, _) | :void(_))
               + (now?.version else 0)
               - (was?.version else 0)
-      } else {
-        identical(now, was)
       }
     }
   }
 
   // R22. An event is closed only by a CLOSE that gives its version and its number of final runs,
-  // when none of its runs can change any more. Nothing opens it again.
+  // when none of its results can change any more. Nothing opens it again.
   claim if (old state).is_valid() {
     every event: Event {
       state.closing(event) == (old state).closing(event)
@@ -184,6 +187,7 @@ spec fn moves_as_asked(before: Meet, after: Meet, command: Command) -> Bool {
     :start(_, _) => now.phase is :running and rise == 1
     :hit(number, given) =>
       now.phase == was.phase and rise == before.readings.new_ones(number, given).size
+    :stop(_, _) if was.phase is :final => now.phase is :final and rise == 0
     :stop(_, _) | :rule(_, _, _, _) => now.phase is :stopped and rise == 1
     :final(_, _) => now.phase is :final and rise == 0
     :void(_) => now.phase is :void and rise == 0

@@ -98,13 +98,33 @@ pub fn Run.correct_stop(edit self, stamp: Stamp, overlaps_later_race: Bool) fail
   @version += 1
 }
 
+// R25. Gives a final run an earlier stop stamp. The caller checks that its entries stay the same.
+pub fn Run.shorten(edit self, stamp: Stamp) fails Refusal {
+  require @phase is :final
+
+  stop = @stop_stamp else panic("a final run has a stop stamp")
+  if not @can_last_until(stamp) or stamp >= stop { fail :state }
+  if @replaced_stops.size >= max_corrections or @replaced_stops.has(stamp) { fail :state }
+  @replaced_stops.push(stop)
+  @stop_stamp = stamp
+}
+
+// Returns the run as it would be with this stop stamp, if that's between its two stamps.
+pub spec fn Run.cut_at(self, stamp: Stamp) -> Run? {
+  if (try @start_stamp) < stamp < (try @stop_stamp) {
+    Run { ..self, stop_stamp: stamp }
+  } else {
+    none
+  }
+}
+
 // Whether a STOP with this stamp asks for a correction.
 pub fn Run.is_corrected_by(self, stamp: Stamp) -> Bool {
   @phase is :stopped and @stop_stamp != stamp
 }
 
 fn Run.can_last_until(self, stamp: Stamp) -> Bool {
-  start = @start_stamp else panic("a running or stopped run has a start stamp")
+  start = @start_stamp else panic("a run that has started has a start stamp")
   1 <= stamp - start <= fields.max_race_ms
 }
 

@@ -107,18 +107,39 @@ pub proof fn places_follow_times(swims: [Swim], a: Swim, b: Swim) {
   }
 }
 
-// The standings depend on the readings only through the entries that RESULT shows.
-pub proof fn same_entries_give_same_standings(event_runs: EventRuns, a: Readings, b: Readings) {
-  require every (number, run) in event_runs {
-    run.phase is :void or results.entries(number, run, a) == results.entries(number, run, b)
+// Whether RESULT shows the same for both runs.
+pub spec fn show_alike(
+  number: RunNumber,
+  run_a: Run,
+  a: Readings,
+  run_b: Run,
+  b: Readings,
+) -> Bool {
+  run_a.setup == run_b.setup
+    and run_a.phase == run_b.phase
+    and run_a.version == run_b.version
+    and (run_a.phase is :void
+      or results.entries(number, run_a, a) == results.entries(number, run_b, b))
+}
+
+// The standings depend on the runs and readings only through what RESULT shows.
+pub proof fn same_entries_give_same_standings(
+  runs_a: EventRuns,
+  a: Readings,
+  runs_b: EventRuns,
+  b: Readings,
+) {
+  require runs_a.size == runs_b.size
+  require every i, (number, run) in runs_a {
+    runs_b[i].0 == number and show_alike(number, run, a, runs_b[i].1, b)
   }
 
-  claim rank(event_runs, a) == rank(event_runs, b)
+  claim rank(runs_a, a) == rank(runs_b, b)
 
   flat_map_same(
-    event_runs,
+    runs_a,
     ((number, run)) => swims_in(number, run, a),
-    event_runs,
+    runs_b,
     ((number, run)) => swims_in(number, run, b),
   )
 }

@@ -1,6 +1,7 @@
 #!/usr/bin/env python3
 """Builds the largest event that the limits allow: 999 heats of ten lanes that hold a million
-readings, and 4,001 void runs. Times its pages (R21), reads them all (P8), and closes it."""
+readings, and 4,001 void runs. Times its pages (R21), reads them all (P8), closes it, and
+corrects a signed run."""
 import time
 from statistics import median
 
@@ -82,6 +83,11 @@ try:
     check_every_page("STANDINGS", standings)
     expect(f"CLOSE 1 {VERSION} {HEATS - 1}", "ERR REVIEW")
     expect(f"CLOSE 1 {VERSION} {HEATS}", "OK")
+
+    # R25. The fullest run can be cut back to its last touch, and no further.
+    last_touch = RUNS * 10_000 + 10 * max(hundredths(RUNS, lane) for lane in range(10))
+    expect(f"STOP {RUNS} {last_touch - 1}", "ERR STATE")
+    expect(f"STOP {RUNS} {last_touch}", "OK")
 
     server.kill()
     server.wait()
