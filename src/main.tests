@@ -728,3 +728,23 @@ test "a folder with no meet begins one just if DATA_THERE is unset or off, and i
     }
   })
 }
+
+test "a STOP that a restart on a full disk finds gets OK only once it's safe from a power failure" {
+  scenarios.run(main, () => {
+    swim_a_heat()
+    set_disk_fault(:error, optional: true)
+    break_disk_after(each(1..4))
+    expect send("a STOP 1 6000") == ""
+    if each(true, false) { kill() } else { send_sigterm() }
+    mend_disk()
+    set_disk_fault(:ok)
+    set_disk_fault(:full, optional: true)
+    start([])
+    stamp = each(6_000, 9_000)
+    reply = send("b STOP 1 {stamp}")
+    power_loss()
+    set_disk_fault(:ok)
+    start([])
+    expect reply != "b OK\n" or held_stop(1, [6_000, 9_000]) == stamp
+  })
+}
