@@ -74,8 +74,9 @@ An event that was canceled is closed with a count of 0, once its runs have been 
 - A page holds the 25 items from `from` on, or as many as remain, beside the event's state, version
   and total. NOEVENT is given just when the event has no run. Nothing that's stored can make a page
   panic.
-- An event's version counts the changes to its runs (R18). It never falls, and until it rises the
-  event's heats and standings stay the same, so pages at one version come from one list.
+- An event's version counts the changes to its runs (R18), other than a correction of a FINAL run.
+  It never falls, and until it rises the event's heats and standings stay the same, so pages at one
+  version come from one list.
 - **Closing (P9).** An event is closed only by a CLOSE that gives its version and its number of FINAL
   runs, when all of its runs are FINAL or VOID. It then stays closed, and its version, heats and
   standings never change.
@@ -90,8 +91,8 @@ An event that was canceled is closed with a count of 0, once its runs have been 
 - **Storing readings (P4).** An accepted HIT leaves its run with just the old readings and the given
   ones, each once, and answers with the number that were new. The run's state, setup, stamps and
   rulings stay as they were. No other command adds or removes a reading.
-- The version rises by one for START, STOP, a correction, RULE and each new reading, and for nothing
-  else (R12).
+- The version rises by one for START, STOP, a correction of a STOPPED run, RULE and each new reading,
+  and for nothing else (R12).
 - A run becomes FINAL only from STOPPED, by a FINAL that gives its version, with no lane flagged
   CHECK (R13). A lane's ruling changes only by a RULE for that lane.
 - A command that has changed the meet never changes it again, however late a copy of it arrives. So
@@ -106,13 +107,15 @@ An event that was canceled is closed with a count of 0, once its runs have been 
   200 for one source in one lane of one run. Each reading belongs to a lane of a run that exists.
 - Two races that aren't void never overlap on the pool clock, even by sharing a stamp (P11).
 - A run's entries stay the same until its version rises or it's voided, so the referee signs what
-  they read. A FINAL run's result never changes (P7).
+  they read. A FINAL run's result and version never change (P7), even when it takes an earlier stop
+  stamp (R25).
 
 **The socket** (src/protocol.stet and src/main.stet)
 - No datagram can make the parser panic.
 - The server sends nothing but replies. A request gets one at most, which goes to its sender. A
   command that changes the meet gets no OK until the store has returned from making the change.
-- A repeat or a refused command is answered without asking the store to save anything.
+- A repeat or a refused command is answered without asking the store to save anything, unless it's a
+  repeated STOP whose run is in doubt (R24). Which runs are in doubt is only tested.
 - Neither the server's code nor its libraries read the environment, except where PORT, DATA and
   DATA_THERE are read. Stet's runtime, which reads its own STET_ variables, is outside this proof.
 
@@ -129,16 +132,17 @@ An event that was canceled is closed with a count of 0, once its runs have been 
   opened, nothing checks the rules about the whole meet, such as that one run at most is active.
 - They don't cover a folder that has lost part of its data. If the server was killed and its log is
   then cut short, as by an unfinished copy, it can start without the lost changes, even a FINAL or a
-  CLOSE.
+  CLOSE. A folder that has lost all of its files looks new, which is what DATA_THERE is for.
 
 ## What's also checked at run time
 Before the store saves a change, it checks these rules, which are proved as well:
-- A FINAL run doesn't change.
-- A run's readings, stamps and rulings change only if its version rises.
+- A FINAL run doesn't change, except to take an earlier stop stamp that leaves its entries the same.
+- Otherwise, a run's readings, stamps and rulings change only if its version rises.
 - A run is never removed, goes through its states in order, and keeps its setup and stamps. The one
-  exception is that a STOPPED run can get a stop stamp that it has never had.
+  exception is that a STOPPED or FINAL run can get a stop stamp that it has never had.
 - A run becomes FINAL only from STOPPED, at the same version, with no lane flagged CHECK.
-- A closed event stays closed, gets no new run, and its runs don't change.
+- A closed event stays closed, gets no new run, and its runs don't change, but for such an
+  earlier stop stamp.
 
 A run that's read from the disk has to have the stamps that its state needs.
 
@@ -150,7 +154,14 @@ A run that's read from the disk has to have the stamps that its state needs.
   (src/model.tests), which leaves out the limits on runs and readings. P5 and P10 are tested from
   end to end, with HITs that are shuffled among other requests, and for P5 repeated too.
 - That nothing that got OK is lost to a kill, a power failure or a bad disk (P6).
-- That queries, repeats and refusals get their replies while the disk is failing.
+- That a stop stamp which got OK is replaced only by a STOP that arrives later (P12), on a disk that
+  fails its writes, syncs and truncations from any point on.
+- That queries, refusals and repeats get their replies while the disk is failing, except for a STOP
+  that's in doubt.
+- That a meet whose logs were emptied, cut or removed never opens as a new one (P13), and that a
+  server which failed while creating its folder starts the next time. The check goes by the names and
+  sizes of the store's files (src/data_folder.stet), so these tests guard an upgrade of Stet too.
+- That with DATA_THERE=1, a folder with no meet is left as it is, and the server exits with 2.
 - That the server won't start on a folder that's in use, or whose bytes were changed after a clean
   stop (test/bad_folder.py).
 - That requests take effect one at a time and are answered in order, even when callers act at once.
