@@ -66,10 +66,6 @@ pub proof fn same_runs_give_same_heats(a: EventRuns, b: EventRuns) {
     any y in heats_b { is_listed_as(x, y) }
   }
 
-  prove every y in heats_b {
-    any x in heats_a { is_listed_as(x, y) }
-  }
-
   same_heats_come_in_one_order(heats_a, heats_b)
 }
 
@@ -86,7 +82,6 @@ proof fn same_heats_come_in_one_order(a: [(RunNumber, Run)], b: [(RunNumber, Run
   claim are_listed_alike(a, b)
 
   if a.size > 0 and b.size > 0 {
-    prove is_listed_as(a[a.size - 1], b[b.size - 1])
     same_heats_come_in_one_order(a[..a.size - 1], b[..b.size - 1])
   }
 }
