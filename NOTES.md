@@ -18,8 +18,8 @@
 7. Only one heat is in the water at a time, and a heat has only one run that isn't void.
 8. An event's pages at one version show each swim exactly once, with nobody placed behind a slower
    swimmer and equal times sharing a place.
-9. The referee closes only the standings that they read, and a closed event's standings never change,
-   nor does its version.
+9. The referee closes only the standings that they read, and a closed event's standings never
+   change, nor does its version.
 10. A corrected run shows the times and places that it would have shown had it been stopped at that
     stamp in the first place.
 11. Two races that aren't void never overlap on the pool clock.
@@ -38,9 +38,9 @@
 - Once an event has been closed, a server from before CLOSE refuses to start on that folder. If it
   was closed with a `count` of 0, so does a server from before that was allowed.
 - Once a run has been corrected, a server from before corrections refuses to start on that folder.
-- Of two STOPs with new stamps, the one that arrives last stands, whichever was sent last. So wait
-  for a STOP's reply before correcting it. To go back to a stamp that was replaced, send one that's
-  a millisecond off.
+- Until a run is signed, of two STOPs with new stamps the one that arrives last stands, whichever
+  was sent last. So wait for a STOP's reply before correcting it. To go back to a stamp that was
+  replaced, send one that's a millisecond off.
 - Stet's runtime looks up the machine's memory limit, and reads variables of its own, whose names
   begin with STET_.
 - Requests are answered in the order that they arrive.
