@@ -47,6 +47,32 @@ if START gets CLOCK because the last STOP was too late, send that STOP again wit
 
 An event that was canceled is closed with a count of 0, once its runs have been voided.
 
+## Limits, and what the crew can do
+- **A delayed or refused STOP, or a refused VOID, is judged afresh when it arrives.** The server
+  can't tell when it was sent. So until a run is signed, a wrong STOP that was held up can replace
+  the right stamp, and a late copy of a VOID that got NORUN can void a good race. Wait for a STOP's
+  reply before you correct it, check a run's number with STATUS before you void it, and read RESULT
+  just before you sign. A wrong stop stamp can be corrected again, but a void run can't be brought
+  back, so arm its heat under a new number.
+- **A stop stamp that has been replaced can't be used again.** It's refused, because it may be a
+  late copy of the old STOP. To go back to it, send a stamp that's a millisecond off.
+- **A wrong START can't be corrected,** and the times that follow from it aren't flagged. Void the
+  run, or stop it and give each lane its time with RULE. If a run is signed with its START far in the
+  future, no race can start before then. So void such a run instead of signing it. If it's too late
+  for that, swim the remaining races as a new meet, in a new folder.
+- **One full source makes a whole HIT get FULL.** A pad or a button holds 200 readings in each run,
+  which a chattering one can use up. Send the other readings on their own.
+- **After a kill, a log that's cut short can open without its last changes,** even a FINAL or a
+  CLOSE. The logs are state.0 and state.1 in DATA, and an unfinished copy can cut one short. So stop
+  the server cleanly before you copy its folder. If you have to use a copy from after a kill, check
+  STATUS, HEATS and RESULT against your own records, and send what's missing again.
+- **On a failing disk, a RULE that got no reply can come back at a restart,** even after a repeat of
+  the lane's earlier RULE got OK. So read RESULT again before you sign. The version rises when the
+  RULE comes back, so a FINAL with the version from before gets STALE.
+- **After a restart on a full disk, a repeat's OK is less sure.** That it survives a power failure
+  has been tested only on a simulated disk. Free some space and restart the server before you rely
+  on such an OK. If the power fails first, send the request again.
+
 ## What's proved
 **Results** (src/timing.stet and src/results.stet)
 - **Picking (P1).** Of one source's stamps, the earliest that counts is picked, and none is picked
