@@ -55,7 +55,7 @@ test "the owner's example" {
   })
 }
 
-test "the owner's example of a correction" {
+test "the owner's example of corrections, and of the heat that follows them" {
   scenarios.run(main, () => {
     // This is where the first example leaves the pool.
     for request in [
@@ -81,6 +81,16 @@ test "the owner's example of a correction" {
     expect send("e6 START 4 340001\n") == "e6 OK\n"
     expect send("e7 VOID 4\n") == "e7 OK\n"
     expect send("e8 CLOSE 9 3 0\n") == "e8 OK\n"
+
+    expect send("f1 ARM 5 8 2 1,2 20000\n") == "f1 OK\n"
+    expect send("f2 STATUS\n") == "f2 OK 6 5\n"
+    expect send("f3 START 5 400000\n") == "f3 OK\n"
+    expect send("f4 STOP 5 440000\n") == "f4 OK\n"
+    expect send("f5 RULE 5 2 1 30509\n") == "f5 OK\n"
+    expect send("f6 RULE 5 2 2 DQ\n") == "f6 ERR STALE\n"
+    expect send("f7 HEATS 8 1\n") == "f7 OK 8 OPEN 13 2 1:3:FINAL 2:5:STOPPED\n"
+    expect send("f8 STANDINGS 8 1\n")
+      == "f8 OK 8 OPEN 13 4 1:3:30.50:PAD:1:OK 2:1:30.50:MANUAL:1:OK 1:4:41.23:PAD:3:OK 2:2:-:NONE:-:CHECK\n"
   })
 }
 
