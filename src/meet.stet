@@ -251,21 +251,23 @@ pub fn Meet.stop(edit self, number: RunNumber, stamp: Stamp) fails Refusal {
       and results.entries(number, kept, @readings) == results.entries(number, signed, @readings)
   }
 
-  named = @run(number)
-  if named.is_corrected_by(stamp) {
-    overlaps_later_race = @has_later_start_by(number, stamp)
-    @edit_run(number, run => run.correct_stop(stamp, overlaps_later_race))
-  } else if named.phase is :final and named.stop_stamp != stamp {
-    var shortened = copy named
-    shortened.shorten(stamp)
-    if results.entries(number, shortened, @readings) != results.entries(number, named, @readings) {
-      fail :state
-    }
+  was = @run(number)
+  if was.stop_stamp == stamp { return }
 
-    @runs.put(number, shortened)
-  } else {
-    @edit_run(number, run => run.stop(stamp))
+  var now = copy was
+  match was.phase {
+    :armed | :void => fail :state
+    :running => now.stop(stamp)
+    :stopped => now.correct_stop(stamp, @has_later_start_by(number, stamp))
+    :final => {
+      now.shorten(stamp)
+      if results.entries(number, now, @readings) != results.entries(number, was, @readings) {
+        fail :state
+      }
+    }
   }
+
+  @runs.put(number, now)
 }
 
 // Whether a run with a higher number, which isn't void, started at or before `stamp`.

@@ -74,10 +74,10 @@ pub fn Run.start(edit self, stamp: Stamp, latest_stop: Stamp?) fails Refusal {
   @version += 1
 }
 
-// R5
+// R5. This is the run's first STOP.
 pub fn Run.stop(edit self, stamp: Stamp) fails Refusal {
-  if @stop_stamp == stamp { return }
-  if @phase is not :running { fail :state }
+  require @phase is :running
+
   if not @can_last_until(stamp) { fail :clock }
   @phase = :stopped
   @stop_stamp = stamp
@@ -86,26 +86,32 @@ pub fn Run.stop(edit self, stamp: Stamp) fails Refusal {
 
 // R23. `overlaps_later_race` says whether a later run that isn't void had started by `stamp`.
 pub fn Run.correct_stop(edit self, stamp: Stamp, overlaps_later_race: Bool) fails Refusal {
-  require @is_corrected_by(stamp)
+  require @phase is :stopped, @stop_stamp != stamp
 
   if not @can_last_until(stamp) or overlaps_later_race { fail :clock }
-  if @replaced_stops.size >= max_corrections { fail :full }
-
-  // This may be a late copy of an earlier STOP, which mustn't undo the correction.
-  if @replaced_stops.has(stamp) { fail :stale }
-  @replaced_stops.push(@stop_stamp else panic("a stopped run has a stop stamp"))
-  @stop_stamp = stamp
+  @replace_stop(stamp)
   @version += 1
 }
 
-// R25. Gives a final run an earlier stop stamp. The caller checks that its entries stay the same.
+// R25. Gives a final run an earlier stop stamp, and refuses only with STATE. The caller checks that
+// its entries stay the same.
 pub fn Run.shorten(edit self, stamp: Stamp) fails Refusal {
   require @phase is :final
 
   stop = @stop_stamp else panic("a final run has a stop stamp")
   if not @can_last_until(stamp) or stamp >= stop { fail :state }
-  if @replaced_stops.size >= max_corrections or @replaced_stops.has(stamp) { fail :state }
-  @replaced_stops.push(stop)
+  @replace_stop(stamp) catch _ { fail :state }
+}
+
+// What both kinds of correction share: a run has ten at most, and never goes back to an old stamp.
+fn Run.replace_stop(edit self, stamp: Stamp) fails Refusal {
+  require @can_last_until(stamp)
+
+  if @replaced_stops.size >= max_corrections { fail :full }
+
+  // This may be a late copy of an earlier STOP, which mustn't undo the correction.
+  if @replaced_stops.has(stamp) { fail :stale }
+  @replaced_stops.push(@stop_stamp else panic("a run that's corrected has a stop stamp"))
   @stop_stamp = stamp
 }
 
@@ -116,11 +122,6 @@ pub spec fn Run.cut_at(self, stamp: Stamp) -> Run? {
   } else {
     none
   }
-}
-
-// Whether a STOP with this stamp asks for a correction.
-pub fn Run.is_corrected_by(self, stamp: Stamp) -> Bool {
-  @phase is :stopped and @stop_stamp != stamp
 }
 
 fn Run.can_last_until(self, stamp: Stamp) -> Bool {
