@@ -5,11 +5,9 @@ import serving
 import settings
 import system
 import tasks
-import server/rules
 import server/saved_state
 import ./data_folder
 import ./doubts { DoubtfulRuns, Doubts }
-import ./fields { RunNumber, Stamp }
 import ./meet { database }
 import ./protocol { Command }
 import ./refusal { Refusal }
@@ -38,46 +36,17 @@ fn carry_out(datagram: [u8]) -> Text {
 
   // Only a command that changes the meet depends on the disk, or a repeated STOP that's in doubt.
   claim before saved_state.Database.change {
-    last requests.reply_without_change returned none or last is_doubtful_repeat returned true
+    last requests.reply_without_change returned none or last doubts.is_doubtful_repeat returned true
   }
 
   match protocol.parse(datagram) {
     :query(query) => requests.run_query(database.state(), query)
     :command(command) => {
-      if command is :stop(number, stamp) and is_doubtful_repeat(number, stamp) {
-        database.change(rules.no_caller(), (state, _) => state.save_again(number))
-        Doubts.clear()
-      }
-
+      doubts.settle_before(command)
       if requests.reply_without_change(database.state(), command) is some(reply) { return reply }
-      save(command)
+      doubts.save(command, state => requests.run_command(edit state, command))
     }
   }
-}
-
-// R24. Whether the run holds this stop stamp, but a restart might replace it.
-fn is_doubtful_repeat(number: RunNumber, stamp: Stamp) -> Bool {
-  Doubts.has(number) and database.state().get(number)?.stop_stamp == stamp
-}
-
-fn save(command: Command) -> Text {
-  // The doubt is noted first, so that it stands even if a panic or a limit ends this request.
-  new_doubt: RunNumber? = if command is :stop(number, _) and Doubts.add(number) {
-    number
-  } else {
-    none
-  }
-
-  reply = database.change(
-    rules.no_caller(),
-    (state, _) => requests.run_command(edit state, command),
-  ) catch error.Error(failure) {
-    if new_doubt is some(number) and failure.had_no_effect() { Doubts.remove(number) }
-    fail failure
-  }
-
-  Doubts.clear()
-  reply
 }
 
 fn answer(socket: net.Socket, datagram: Datagram) {
