@@ -100,11 +100,14 @@ fn serve_until_stopped(port: net.Port) {
   tasks.cancel_when(() => serve(socket), () => { _ = Signal.wait_for_term() })
 }
 
-fn read_settings() -> (net.Port, system.Path, Bool) {
-  port = settings.port("PORT") else fail settings.invalid("PORT", "isn't set")
-  folder = settings.path("DATA") else fail settings.invalid("DATA", "isn't set")
-  must_hold_meet = settings.bool("DATA_THERE") else false
-  (port, folder, must_hold_meet)
+data Config { port: net.Port, folder: system.Path, must_hold_meet: Bool }
+
+fn read_settings() -> Config {
+  Config {
+    port: settings.port("PORT") else fail settings.invalid("PORT", "isn't set"),
+    folder: settings.path("DATA") else fail settings.invalid("DATA", "isn't set"),
+    must_hold_meet: settings.bool("DATA_THERE") else false,
+  }
 }
 
 // The store has settings of its own, which the spec doesn't allow. It's given this in place of the
@@ -131,11 +134,11 @@ FixedSettings is Env {
 // other failure.
 fn main() {
   system.private_file_modes()
-  (port, folder, must_hold_meet) = read_settings()
-  data_folder.prepare(folder, must_hold_meet)
+  config = read_settings()
+  data_folder.prepare(config.folder, config.must_hold_meet)
   with Env = FixedSettings {} {
-    with saved_state.Store = database.open_in(folder), Doubts = DoubtfulRuns() {
-      database.upkeep().run(() => serve_until_stopped(port))
+    with saved_state.Store = database.open_in(config.folder), Doubts = DoubtfulRuns() {
+      database.upkeep().run(() => serve_until_stopped(config.port))
     }
   }
 }
