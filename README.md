@@ -107,7 +107,7 @@ An event that was canceled is closed with a count of 0, once its runs have been 
   runs, when all of its runs are FINAL or VOID. It then stays closed, and its version, heats and
   standings never change.
 
-**Commands** (src/meet.stet and src/requests.stet)
+**Commands** (src/meet.stet and src/commands.stet)
 - ARM, START, HIT, STOP, RULE, FINAL, VOID and CLOSE are each accepted, refused or treated as a repeat
   just as SPEC.md says, with the checks in its order. So a valid one is never refused.
 - An accepted command leaves its run or event in just the state that the spec gives, and a copy that

@@ -1,14 +1,15 @@
 // Lets a test send requests straight to a Meet, with no network or disk.
+import ./commands
 import ./meet { Meet }
 import ./protocol
-import ./requests
+import ./queries
 
 // The request and its reply have no tag.
 pub fn ask(edit state: Meet, request: Str) -> Text {
   {
     match protocol.parse("t {request}") {
-      :query(query) => requests.run_query(state, query)
-      :command(command) => requests.run_command(edit state, command)
+      :query(query) => queries.run_query(state, query)
+      :command(command) => commands.run_command(edit state, command)
     }
   } catch refusal {
     "ERR {refusal.word}"

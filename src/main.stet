@@ -6,12 +6,13 @@ import settings
 import system
 import tasks
 import server/saved_state
+import ./commands
 import ./data_folder
 import ./doubts { DoubtfulRuns, Doubts }
 import ./meet { database }
-import ./protocol { Command }
+import ./protocol
+import ./queries
 import ./refusal { Refusal }
-import ./requests
 
 // No datagram is larger, so even one that's far too long is received and refused.
 const max_datagram_size = 65_536
@@ -30,21 +31,21 @@ fn carry_out(datagram: [u8]) -> Text {
   // R1. The reply to a command either needs no change, or is the one that the store returned once
   // it had saved the change.
   claim if succeeds and protocol.parse(datagram) returns :command(_) {
-    (last requests.reply_without_change returned some(known) and result == known)
+    (last commands.reply_without_change returned some(known) and result == known)
       or (last saved_state.Database<meet.Meet>.change<Text> returned reply and result == reply)
   }
 
   // Only a command that changes the meet depends on the disk, or a repeated STOP that's in doubt.
   claim before saved_state.Database.change {
-    last requests.reply_without_change returned none or last doubts.is_doubtful_repeat returned true
+    last commands.reply_without_change returned none or last doubts.is_doubtful_repeat returned true
   }
 
   match protocol.parse(datagram) {
-    :query(query) => requests.run_query(database.state(), query)
+    :query(query) => queries.run_query(database.state(), query)
     :command(command) => {
       doubts.settle_before(command)
-      if requests.reply_without_change(database.state(), command) is some(reply) { return reply }
-      doubts.save(command, state => requests.run_command(edit state, command))
+      if commands.reply_without_change(database.state(), command) is some(reply) { return reply }
+      doubts.save(command, state => commands.run_command(edit state, command))
     }
   }
 }

@@ -1,5 +1,7 @@
+// Whole conversations of commands and queries, drawn at random.
 import random
 import ./helpers { ask }
+import ./meet { Meet }
 import ./model { Model }
 import ./random_meets { random_close, random_heat, random_hit, random_request }
 
