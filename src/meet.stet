@@ -1,5 +1,5 @@
 // The meet's stored state, and the requests that change it.
-part meet_events, meet_rules, meet_verdicts
+part meet_events, meet_promises, meet_rules, meet_validity, meet_verdicts
 
 import server/saved_state
 import server/store
