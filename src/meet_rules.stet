@@ -1,75 +1,112 @@
 // What every change to the meet has to keep to, whichever request makes it.
+//
+// Here `was` and `now` are always a run before and after a change. Where it may not exist, as when
+// it's added or removed, it's called `old_run` or `new_run`.
 part of meet
 
 pub Meet is saved_state.Stored {
-  // This runs after every change, and nothing is saved if a rule is broken. A result depends only
-  // on its run's row and readings, so together they keep an official one as it is (P7).
+  // This runs after every change, and nothing is saved if a rule is broken.
   fn rules(before: Meet, after: Meet, edit tx: saved_state.Tx) {
-    final_runs_stand = after.runs.all_changes(before.runs, (number, old_run, new_run) => {
-      was = old_run else return true
-      was.phase is not :final
-        or (new_run is some(now)
-          and only_shortens(was, now)
-          and results.entries(number, now, after.readings)
-            == results.entries(number, was, before.readings))
-    })
-
-    kept_final_runs = tx.keeps_rule("a final run's result never changes", final_runs_stand)
+    kept_final_runs =
+      tx.keeps_rule("a final run's result never changes", final_runs_stand(before, after))
     proved require kept_final_runs
 
-    // This is what lets FINAL tell that a reading came in after the referee looked (R13).
-    readings_move_version = after.readings.all_changed_runs(before.readings, number => {
-      before.runs.get(number) is some(was)
-        and after.runs.get(number) is some(now)
-        and now.version > was.version
-    })
-
-    kept_versions =
-      tx.keeps_rule("a run's readings change only with its version", readings_move_version)
+    kept_versions = tx.keeps_rule(
+      "a run's readings change only with its version",
+      readings_move_version(before, after),
+    )
     proved require kept_versions
 
-    runs_go_forward = after.runs.all_changes(before.runs, (_, was, now) => goes_forward(was, now))
-    kept_steps = tx.keeps_rule("a run only goes forward", runs_go_forward)
+    kept_steps = tx.keeps_rule("a run only goes forward", runs_go_forward(before, after))
     proved require kept_steps
 
-    edits_move_version =
-      after.runs.all_changes(before.runs, (_, was, now) => moves_version(was, now))
-    kept_edits =
-      tx.keeps_rule("a run's stamps and rulings change only with its version", edits_move_version)
+    kept_edits = tx.keeps_rule(
+      "a run's stamps and rulings change only with its version",
+      edits_move_version(before, after),
+    )
     proved require kept_edits
 
-    finals_were_ready = after.runs.all_changes(before.runs, (number, was, now) => {
-      run = now else return true
-      run.phase is not :final
-        or was?.phase == :final
-        or before.is_ready_to_sign(number, run.version)
-    })
-
-    kept_review =
-      tx.keeps_rule("a run becomes final only once it's ready to sign", finals_were_ready)
+    kept_review = tx.keeps_rule(
+      "a run becomes final only once it's ready to sign",
+      finals_were_ready(before, after),
+    )
     proved require kept_review
 
-    // Together, these keep a closed event's standings as they are (P9).
-    closings_stand = after.closings.all_old_rows(before.closings, _ => false)
-    kept_closings = tx.keeps_rule("a closed event stays closed", closings_stand)
+    kept_closings = tx.keeps_rule("a closed event stays closed", closings_stand(before, after))
     proved require kept_closings
 
-    closed_runs_stand = after.runs.all_changes(before.runs, (_, old_run, new_run) => {
-      now = new_run else return true
-      not after.is_closed(now.setup.event) or (old_run is some(was) and only_shortens(was, now))
-    })
-
-    tx.guard_rule("a closed event's results never change", closed_runs_stand)
+    // `keeps_rule` would need this proved of any meet, but it holds only of a valid one, where a
+    // closed event's runs have all ended. So it's guarded here, and proved below for a valid meet.
+    tx.guard_rule("a closed event's results never change", closed_runs_stand(before, after))
 
     // The rest is proved for every change, and doesn't run.
     if not tx.skips_proof {
       proof same_inputs_give_same_results(before, after)
       proved require after.keeps_results_of(before)
       proved require if before.is_valid() { after.is_valid() }
-      proved require if before.is_valid() { closed_runs_stand and after.keeps_events_of(before) }
+      proved require if before.is_valid() {
+        closed_runs_stand(before, after) and after.keeps_events_of(before)
+      }
     }
   }
 }
+
+// ## The rules
+// Each is `inline`, because the proofs in `rules` aren't found otherwise.
+
+// A result depends only on its run's row and readings. So this rule, with `readings_move_version`,
+// keeps an official one as it is (P7).
+inline fn final_runs_stand(before: Meet, after: Meet) -> Bool {
+  after.runs.all_changes(before.runs, (number, old_run, new_run) => {
+    was = old_run else return true
+    if was.phase is not :final { return true }
+    now = new_run else return false
+    only_shortens(was, now)
+      and results.entries(number, now, after.readings)
+        == results.entries(number, was, before.readings)
+  })
+}
+
+// This is what lets FINAL tell that a reading came in after the referee looked (R13).
+inline fn readings_move_version(before: Meet, after: Meet) -> Bool {
+  after.readings.all_changed_runs(before.readings, number => {
+    before.runs.get(number) is some(was)
+      and after.runs.get(number) is some(now)
+      and now.version > was.version
+  })
+}
+
+inline fn runs_go_forward(before: Meet, after: Meet) -> Bool {
+  after.runs.all_changes(before.runs, (_, old_run, new_run) => goes_forward(old_run, new_run))
+}
+
+inline fn edits_move_version(before: Meet, after: Meet) -> Bool {
+  after.runs.all_changes(before.runs, (_, old_run, new_run) => moves_version(old_run, new_run))
+}
+
+// R13
+inline fn finals_were_ready(before: Meet, after: Meet) -> Bool {
+  after.runs.all_changes(before.runs, (number, old_run, new_run) => {
+    now = new_run else return true
+    now.phase is not :final
+      or old_run?.phase == :final
+      or before.is_ready_to_sign(number, now.version)
+  })
+}
+
+// This rule, with `closed_runs_stand`, keeps a closed event's standings as they are (P9).
+inline fn closings_stand(before: Meet, after: Meet) -> Bool {
+  after.closings.all_old_rows(before.closings, _ => false)
+}
+
+inline fn closed_runs_stand(before: Meet, after: Meet) -> Bool {
+  after.runs.all_changes(before.runs, (_, old_run, new_run) => {
+    now = new_run else return true
+    not after.is_closed(now.setup.event) or (old_run is some(was) and only_shortens(was, now))
+  })
+}
+
+// ## How one run may change
 
 // A run begins armed, skips no phase unless it's voided, and is never removed. Its setup stays, and
 // so does each stamp once it has one, unless its stop stamp is corrected.
@@ -126,12 +163,14 @@ fn moves_version(old_run: Run?, new_run: Run?) -> Bool {
     or only_shortens(was, now)
 }
 
-// Both of those, for every run.
+// Whether every run keeps to `goes_forward` and `moves_version`. `run_command` claims this, and the
+// proofs of the rules start from there.
 pub spec fn Meet.runs_follow(self, before: Meet) -> Bool {
   every number: RunNumber {
-    was = before.find(number)
-    now = @find(number)
-    (was is none and now is none) or (goes_forward(was, now) and moves_version(was, now))
+    old_run = before.find(number)
+    new_run = @find(number)
+    (old_run is none and new_run is none)
+      or (goes_forward(old_run, new_run) and moves_version(old_run, new_run))
   }
 }
 
