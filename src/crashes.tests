@@ -32,45 +32,65 @@ test "P6: a repeat isn't answered while the first copy is still on its way to th
   })
 }
 
+// A command, with its replies, and a query that shows whether it took effect. None has a tag.
+data Change {
+  command: Text,
+  reply: Text = "OK",
+  reply_to_repeat: Text = "OK",
+  query: Text,
+  before: Text,
+  after: Text,
+}
+
+// Checks that the change is made whole or not at all, and is kept once it has got OK. It has been
+// made by the time this returns.
+//
 // Each run has a different fault inside `simulate`: a kill, a power loss, a full disk or a failed
 // sync, at each write and sync in turn.
+fn make_despite_faults(change: Change) {
+  (accepted, repeated) = ("c {change.reply}\n", "c {change.reply_to_repeat}\n")
+  reply = simulate(() => send("c {change.command}"))
+
+  // If the network repeats the command and loses the first reply, the client hears the second.
+  was_accepted = Udp.reply.calls.any(call => call.args.bytes == accepted.bytes)
+  expect reply == accepted or reply == "" or (reply == repeated and was_accepted)
+
+  found = send("r {change.query}")
+  is_made = found == "r {change.after}\n"
+  expect is_made or (found == "r {change.before}\n" and reply == "")
+
+  // The OK for a repeat has to be as good as the first would have been.
+  second_reply = if is_made { change.reply_to_repeat } else { change.reply }
+  expect send("again {change.command}") == "again {second_reply}\n"
+  power_loss()
+  start([])
+  expect send("r {change.query}") == "r {change.after}\n"
+}
+
 test "P6: whatever fails, a HIT is stored whole or not at all, and one that got OK is kept" {
   scenarios.run(main.main, () => {
     swim_a_heat()
-    hit = "HIT 1 1:P:4000 1:A:3000 1:B:3100"
-    reply = simulate(() => send("h {hit}"))
-
-    // If the network repeats the HIT and loses the first reply, the client hears the second.
-    was_counted = Udp.reply.calls.any(call => call.args.bytes == "h OK 3\n".bytes)
-    expect reply == "h OK 3\n" or reply == "" or (reply == "h OK 0\n" and was_counted)
-
-    with_all = "r OK 1 7 1 STOPPED 6 1:3.05:MEAN:1:CHECK\n"
-    with_none = "r OK 1 7 1 STOPPED 3 1:5.00:PAD:1:OK\n"
-    found = send("r RESULT 1")
-    expect found == with_all or (found == with_none and reply == "")
-
-    // The OK for a repeat has to be as good as the first would have been.
-    expect send("again {hit}") == if found == with_all { "again OK 0\n" } else { "again OK 3\n" }
-    power_loss()
-    start([])
-    expect send("r RESULT 1") == with_all
+    make_despite_faults(Change {
+      command: "HIT 1 1:P:4000 1:A:3000 1:B:3100",
+      reply: "OK 3",
+      reply_to_repeat: "OK 0",
+      query: "RESULT 1",
+      before: "OK 1 7 1 STOPPED 3 1:5.00:PAD:1:OK",
+      after: "OK 1 7 1 STOPPED 6 1:3.05:MEAN:1:CHECK",
+    })
   })
 }
 
 test "whatever fails, an event whose CLOSE got OK stays closed" {
   scenarios.run(main.main, () => {
     sign_a_heat()
-    reply = simulate(() => send("c CLOSE 7 5 1"))
-    expect reply == "c OK\n" or reply == ""
+    make_despite_faults(Change {
+      command: "CLOSE 7 5 1",
+      query: "STANDINGS 7 1",
+      before: "OK 7 OPEN 5 1 1:1:5.00:PAD:1:OK",
+      after: "OK 7 CLOSED 5 1 1:1:5.00:PAD:1:OK",
+    })
 
-    closed = "r OK 7 CLOSED 5 1 1:1:5.00:PAD:1:OK\n"
-    found = send("r STANDINGS 7 1")
-    expect found == closed or (found == "r OK 7 OPEN 5 1 1:1:5.00:PAD:1:OK\n" and reply == "")
-
-    expect send("again CLOSE 7 5 1") == "again OK\n"
-    power_loss()
-    start([])
-    expect send("r STANDINGS 7 1") == closed
     expect send("a ARM 2 7 2 1 1000") == "a ERR CLOSED\n"
   })
 }
@@ -78,18 +98,16 @@ test "whatever fails, an event whose CLOSE got OK stays closed" {
 test "whatever fails, a correction that got OK is kept, and the first STOP can't undo it" {
   scenarios.run(main.main, () => {
     swim_a_heat()
-    reply = simulate(() => send("c STOP 1 4999"))
-    expect reply == "c OK\n" or reply == ""
+    corrected = "OK 1 7 1 STOPPED 4 1:-:NONE:-:CHECK"
+    make_despite_faults(Change {
+      command: "STOP 1 4999",
+      query: "RESULT 1",
+      before: "OK 1 7 1 STOPPED 3 1:5.00:PAD:1:OK",
+      after: corrected,
+    })
 
-    corrected = "r OK 1 7 1 STOPPED 4 1:-:NONE:-:CHECK\n"
-    found = send("r RESULT 1")
-    expect found == corrected or (found == "r OK 1 7 1 STOPPED 3 1:5.00:PAD:1:OK\n" and reply == "")
-
-    expect send("again STOP 1 4999") == "again OK\n"
-    power_loss()
-    start([])
     expect send("late STOP 1 9000") == "late ERR STALE\n"
-    expect send("r RESULT 1") == corrected
+    expect send("r RESULT 1") == "r {corrected}\n"
     expect send("a ARM 2 7 2 1 1000") == "a OK\n"
     expect send("b START 2 4999") == "b ERR CLOCK\n"
     expect send("d START 2 5000") == "d OK\n"
