@@ -5,7 +5,8 @@ import ./main
 import ./model { Model }
 import ./random_meets { random_request }
 import ./scenes {
-  break_disk_after, held_stop, mend_disk, restart_somehow, send, sign_a_heat, swim_a_heat,
+  break_disk_after, end_run_and_find_stop, mend_disk, restart_somehow, send, sign_a_heat,
+  swim_a_heat,
 }
 
 with scenarios
@@ -172,7 +173,7 @@ test "whatever the disk does, a stop stamp that got OK gives way only to a later
 
     restart_somehow(edit rng)
     for at in 0..2 {
-      expect held_stop(at + 1, stamps[at]) is some(stamp) and may_hold[at].has(stamp)
+      expect end_run_and_find_stop(at + 1, stamps[at]) is some(stamp) and may_hold[at].has(stamp)
     }
   })
 }
@@ -180,19 +181,30 @@ test "whatever the disk does, a stop stamp that got OK gives way only to a later
 test "a STOP that a restart on a full disk finds gets OK only once it's safe from a power failure" {
   scenarios.run(main.main, () => {
     swim_a_heat()
+
+    // The STOP is written to the log, but its sync fails. Whether the store can then take it out
+    // again depends on how many more changes the disk allows.
     set_disk_fault(:error, optional: true)
     break_disk_after(each(1..4))
     expect send("a STOP 1 6000") == ""
+
+    // The power stays on, so the next server can read what was never synced.
     if each(true, false) { kill() } else { send_sigterm() }
     mend_disk()
     set_disk_fault(:ok)
+
+    // A start would make that safe by copying the log. On a full disk it can't, but still answers.
     set_disk_fault(:full, optional: true)
     start([])
+
+    // One of these stamps is now a repeat, and gets OK with nothing saved.
     stamp = each(6_000, 9_000)
     reply = send("b STOP 1 {stamp}")
+
+    // That OK has to hold even when all that wasn't synced is lost.
     power_loss()
     set_disk_fault(:ok)
     start([])
-    expect reply != "b OK\n" or held_stop(1, [6_000, 9_000]) == stamp
+    expect reply != "b OK\n" or end_run_and_find_stop(1, [6_000, 9_000]) == stamp
   })
 }

@@ -2,7 +2,7 @@
 import tasks
 import server/scenarios
 import ./main
-import ./scenes { held_stop, send, send_from, sign_a_heat, swim_a_heat }
+import ./scenes { end_run_and_find_stop, send, send_from, sign_a_heat, swim_a_heat }
 
 with scenarios
 
@@ -97,7 +97,7 @@ test "when two corrections of a signed run race, the earlier stamp stands" {
     sign_a_heat()
     replies = send_together(["x STOP 1 6000", "y STOP 1 7000"])
     expect replies[0] == "x OK\n" and replies[1] is "y OK\n" | "y ERR STATE\n"
-    expect held_stop(1, [6_000, 7_000, 9_000]) == 6_000
+    expect end_run_and_find_stop(1, [6_000, 7_000, 9_000]) == 6_000
     expect send("r RESULT 1") == "r OK 1 7 1 FINAL 3 1:5.00:PAD:1:OK\n"
   })
 }

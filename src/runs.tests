@@ -1,4 +1,4 @@
-// Correcting a run's stop stamp (R23).
+// Correcting the stop stamp of a stopped run (R23) or a signed one (R25).
 import ./helpers { ask, play, play_new_meet }
 import ./meet { Meet }
 
@@ -63,7 +63,7 @@ test "P11: a correction can't reach the start of a later race, unless that's voi
     """)
 }
 
-test "only a stopped run can be corrected" {
+test "an armed or void run can't be corrected, nor a signed one except as R25 says" {
   play_new_meet("""
     ARM 1 7 1 1 50 => OK
     STOP 1 200 => ERR STATE

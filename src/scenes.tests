@@ -35,9 +35,10 @@ pub fn sign_a_heat() {
   expect send("f FINAL 1 3") == "f OK\n"
 }
 
-// Returns the one of these ascending stamps that the run holds. Once it's void or final, that's the
-// latest that gets OK.
-pub fn held_stop(run: Int, stamps: [Int]) -> Int? {
+// Voids the run unless it's final, and returns the one of these ascending stamps that it holds. No
+// reply shows a stop stamp, so this tries them as STOPs, the latest first. A run that has ended
+// takes no later stamp, so the first that gets OK is a repeat.
+pub fn end_run_and_find_stop(run: Int, stamps: [Int]) -> Int? {
   expect send("v VOID {run}") is "v OK\n" | "v ERR STATE\n"
   stamps.reversed().first_where(stamp => send("p STOP {run} {stamp}") == "p OK\n")
 }
