@@ -1,8 +1,6 @@
-"""Starts the built server and talks to it, for the scripts in this folder."""
+"""Talks to the built server, for the scripts in this folder."""
 import os
 import socket
-import subprocess
-import time
 
 PORT = int(os.environ["PORT"])
 
@@ -25,16 +23,3 @@ def ask(request):
 def expect(request, wanted):
     reply = ask(request)
     assert reply == wanted, (request, reply, wanted)
-
-
-def start_server():
-    server = subprocess.Popen([os.environ["PROGRAM"]], env={**os.environ, "DATA": "meet"})
-    for _ in range(1_200):
-        try:
-            ask("STATUS")
-            return server
-        except ConnectionRefusedError:
-            assert server.poll() is None, "the server exited"
-            time.sleep(0.05)
-    server.kill()
-    raise AssertionError("the server didn't start")

@@ -4,7 +4,8 @@ accepted HISTORY."""
 import pathlib
 import shutil
 
-from client import expect, start_server
+from client import expect
+from server import Server
 
 HISTORY = [
     "ARM 1 6 1 1 20000", "START 1 10000", "HIT 1 1:P:40000", "STOP 1 50000", "FINAL 1 3",
@@ -15,8 +16,7 @@ HISTORY = [
 ]
 
 shutil.unpack_archive(pathlib.Path(__file__).parent / "saved_meets/before_corrections.tar.xz")
-server = start_server()
-try:
+with Server() as server:
     for request in HISTORY:
         expect(request, "OK 0" if request.startswith("HIT") else "OK")
     expect("RESULT 2", "OK 2 7 1 STOPPED 5 1:30.12:PAD:1:OK 2:-:NONE:-:CHECK 3:-:DQ:-:OK")
@@ -26,12 +26,8 @@ try:
         expect(f"STOP 2 {stamp}", "OK")
         expect("STOP 2 140000", "ERR STALE" if stamp < 141_009 else "ERR FULL")
 
-    server.kill()
-    server.wait()
-    server = start_server()
+    server.kill_and_restart()
     expect("STOP 2 142000", "ERR FULL")
     expect("RESULT 2", "OK 2 7 1 STOPPED 15 1:30.12:PAD:1:OK 2:41.00:PAD:2:OK 3:-:DQ:-:OK")
     expect("HEATS 7 1", "OK 7 OPEN 18 2 1:2:STOPPED 2:3:RUNNING")
     expect("HEATS 6 1", "OK 6 CLOSED 5 1 1:1:FINAL")
-finally:
-    server.kill()

@@ -1,7 +1,8 @@
 #!/usr/bin/env python3
 """Runs the built server on a real socket and disk: fills a meet to its limits, kills the server,
 and checks that it comes back with the same results. Then corrects its largest runs."""
-from client import exchange, expect, start_server
+from client import exchange, expect
+from server import Server
 
 ALL_LANES = "0,1,2,3,4,5,6,7,8,9"
 RUNS = 5_000
@@ -65,21 +66,15 @@ def correct_full_runs():
         expect(f"RESULT {run}", f"OK {run} 1 {run} STOPPED 8012 0:1.00:PAD:1:OK {untimed}")
 
 
-server = start_server()
-try:
+with Server() as server:
     check_datagram_sizes()
     fill_meet()
     check_full_meet()
 
-    server.kill()
-    server.wait()
-    server = start_server()
+    server.kill_and_restart()
     check_full_meet()
     expect("RULE 1 8002 0 DQ", "OK")
     expect("FINAL 1 8003", "OK")
     correct_full_runs()
 
-    server.terminate()
-    assert server.wait(30) == 0, "the server didn't stop cleanly"
-finally:
-    server.kill()
+    server.stop_cleanly()

@@ -5,7 +5,8 @@ corrects a signed run."""
 import time
 from statistics import median
 
-from client import expect, start_server
+from client import expect
+from server import Server
 
 RUNS = 5_000
 HEATS = 999
@@ -70,8 +71,7 @@ swum = range(RUNS - HEATS + 1, RUNS + 1)
 heats = [f"{heat_of(run)}:{run}:FINAL" for run in sorted(swum, key=heat_of)]
 standings = expected_standings(swum)
 
-server = start_server()
-try:
+with Server() as server:
     for run in range(1, RUNS + 1):
         expect(f"ARM {run} 1 {heat_of(run)} 0,1,2,3,4,5,6,7,8,9 1000", "OK")
         if run in swum:
@@ -89,11 +89,7 @@ try:
     expect(f"STOP {RUNS} {last_touch - 1}", "ERR STATE")
     expect(f"STOP {RUNS} {last_touch}", "OK")
 
-    server.kill()
-    server.wait()
-    server = start_server()
+    server.kill_and_restart()
     check_page("STANDINGS", "CLOSED", standings, 5_000)
     expect(f"ARM {RUNS + 1} 1 1 0 1", "ERR CLOSED")
     expect(f"ARM {RUNS + 1} 2 1 0 1", "ERR FULL")
-finally:
-    server.kill()

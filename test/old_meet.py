@@ -4,7 +4,8 @@ had accepted HISTORY."""
 import pathlib
 import shutil
 
-from client import expect, start_server
+from client import expect
+from server import Server
 
 HISTORY = [
     "ARM 1 7 1 1,2 20000", "START 1 100000", "HIT 1 1:P:130129 2:P:131000", "STOP 1 140000",
@@ -16,8 +17,7 @@ HISTORY = [
 SWIMS = "3 2:1:29.00:PAD:1:OK 1:1:30.12:PAD:2:OK 1:2:-:DQ:-:OK"
 
 shutil.unpack_archive(pathlib.Path(__file__).parent / "saved_meets/before_events.tar.xz")
-server = start_server()
-try:
+with Server() as server:
     for request in HISTORY:
         expect(request, "OK 0" if request.startswith("HIT") else "OK")
     expect("HEATS 7 1", "OK 7 OPEN 14 2 1:1:FINAL 2:3:STOPPED")
@@ -26,9 +26,5 @@ try:
     expect("FINAL 3 3", "OK")
     expect("CLOSE 7 15 2", "OK")
 
-    server.kill()
-    server.wait()
-    server = start_server()
+    server.kill_and_restart()
     expect("STANDINGS 7 1", f"OK 7 CLOSED 15 {SWIMS}")
-finally:
-    server.kill()

@@ -1,11 +1,10 @@
 #!/usr/bin/env python3
 """Checks that the built server exits with 2 unless PORT and DATA are both set."""
 import os
-import subprocess
+
+from server import SETTINGS, run_until_exit
 
 for missing in ["PORT", "DATA"]:
-    env = {**os.environ, "DATA": "meet"}
-    del env[missing]
-    ended = subprocess.run([os.environ["PROGRAM"]], env=env, capture_output=True, timeout=30)
+    ended = run_until_exit({name: value for name, value in SETTINGS.items() if name != missing})
     assert ended.returncode == 2 and missing.encode() in ended.stderr, (missing, ended)
     assert not os.path.exists("meet"), "the server made its folder all the same"

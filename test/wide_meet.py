@@ -1,7 +1,8 @@
 #!/usr/bin/env python3
 """Spreads a million readings over every device of 5,000 runs, which is the most rows that a meet
 can have. Signs each run, kills the server, and checks that every result comes back (P6 and P7)."""
-from client import expect, start_server
+from client import expect
+from server import Server
 
 RUNS = 5_000
 
@@ -27,16 +28,11 @@ def swim_and_sign(run):
     expect(f"FINAL {run} 202", "OK")
 
 
-server = start_server()
-try:
+with Server() as server:
     for run in range(1, RUNS + 1):
         swim_and_sign(run)
 
-    server.kill()
-    server.wait()
-    server = start_server()
+    server.kill_and_restart()
     entries = " ".join(f"{lane}:1.0{lane}:PAD:{lane + 1}:OK" for lane in range(10))
     for run in range(1, RUNS + 1):
         expect(f"RESULT {run}", f"OK {run} {event_and_heat(run)} FINAL 202 {entries}")
-finally:
-    server.kill()
