@@ -1,11 +1,8 @@
 #!/usr/bin/env python3
 """Corrects a run in a meet that was saved before STOP could be corrected (R23). That server had
 accepted HISTORY."""
-import pathlib
-import shutil
-
 from client import expect
-from server import Server
+from meets import saved_meet
 
 HISTORY = [
     "ARM 1 6 1 1 20000", "START 1 10000", "HIT 1 1:P:40000", "STOP 1 50000", "FINAL 1 3",
@@ -15,10 +12,7 @@ HISTORY = [
     "ARM 3 7 2 1 20000", "START 3 150000",
 ]
 
-shutil.unpack_archive(pathlib.Path(__file__).parent / "saved_meets/before_corrections.tar.xz")
-with Server() as server:
-    for request in HISTORY:
-        expect(request, "OK 0" if request.startswith("HIT") else "OK")
+with saved_meet("before_corrections", HISTORY) as server:
     expect("RESULT 2", "OK 2 7 1 STOPPED 5 1:30.12:PAD:1:OK 2:-:NONE:-:CHECK 3:-:DQ:-:OK")
     expect("STOP 1 60000", "ERR STATE")
     expect("STOP 2 150000", "ERR CLOCK")

@@ -2,9 +2,9 @@
 """Runs the built server on a real socket and disk: fills a meet to its limits, kills the server,
 and checks that it comes back with the same results. Then corrects its largest runs."""
 from client import exchange, expect
+from meets import ALL_LANES, STAGGERED_ENTRIES, STAGGERED_TIMES, swim
 from server import Server
 
-ALL_LANES = "0,1,2,3,4,5,6,7,8,9"
 RUNS = 5_000
 FULL_RUNS = 125  # Each has 8,000 readings, which makes a million.
 
@@ -17,19 +17,9 @@ def check_datagram_sizes():
 
 
 def swim_full_run(run):
-    """Gives each of the 40 devices 200 readings, of which lane n's first is at 1 + n/100 s."""
     start = run * 2_000
     expect(f"ARM {run} 1 {run} {ALL_LANES} 1000", "OK")
-    expect(f"START {run} {start}", "OK")
-    readings = [
-        f"{lane}:{source}:{start + 1_000 + 10 * lane + late}"
-        for late in reversed(range(200))
-        for lane in range(10)
-        for source in "PABC"
-    ]
-    for at in range(0, len(readings), 100):
-        expect(f"HIT {run} {' '.join(readings[at:at + 100])}", "OK 100")
-    expect(f"STOP {run} {start + 1_999}", "OK")
+    swim(run, start, start + 1_999, STAGGERED_TIMES, per_device=200, per_hit=100)
 
 
 def fill_meet():
@@ -48,9 +38,8 @@ def check_full_meet():
     expect(f"ARM {RUNS + 1} 3 1 0 1", "ERR FULL")
     expect(f"HIT {RUNS} 0:P:1", "ERR FULL")
     expect("HIT 1 0:P:3000", "OK 0")
-    entries = " ".join(f"{lane}:1.0{lane}:PAD:{lane + 1}:OK" for lane in range(10))
     for run in range(1, FULL_RUNS + 1):
-        expect(f"RESULT {run}", f"OK {run} 1 {run} STOPPED 8002 {entries}")
+        expect(f"RESULT {run}", f"OK {run} 1 {run} STOPPED 8002 {STAGGERED_ENTRIES}")
 
 
 def correct_full_runs():

@@ -6,6 +6,7 @@ import time
 from statistics import median
 
 from client import expect
+from meets import ALL_LANES, swim
 from server import Server
 
 RUNS = 5_000
@@ -26,18 +27,10 @@ def hundredths(run, lane):
 def swim_and_sign(run):
     """Gives each of the 40 devices 25 readings, all of which count. The last run has 50 each."""
     start = run * 10_000
-    readings = [
-        f"{lane}:{source}:{start + 10 * hundredths(run, lane) + late}"
-        for late in reversed(range(50 if run == RUNS else 25))
-        for lane in range(10)
-        for source in "PABC"
-    ]
-    expect(f"START {run} {start}", "OK")
-    for at in range(0, len(readings), 80):
-        batch = readings[at:at + 80]
-        expect(f"HIT {run} {' '.join(batch)}", f"OK {len(batch)}")
-    expect(f"STOP {run} {start + 9_999}", "OK")
-    expect(f"FINAL {run} {len(readings) + 2}", "OK")
+    times = [10 * hundredths(run, lane) for lane in range(10)]
+    per_device = 50 if run == RUNS else 25
+    swim(run, start, start + 9_999, times, per_device=per_device, per_hit=80)
+    expect(f"FINAL {run} {40 * per_device + 2}", "OK")
 
 
 def expected_standings(runs):
@@ -73,7 +66,7 @@ standings = expected_standings(swum)
 
 with Server() as server:
     for run in range(1, RUNS + 1):
-        expect(f"ARM {run} 1 {heat_of(run)} 0,1,2,3,4,5,6,7,8,9 1000", "OK")
+        expect(f"ARM {run} 1 {heat_of(run)} {ALL_LANES} 1000", "OK")
         if run in swum:
             swim_and_sign(run)
         else:

@@ -1,11 +1,8 @@
 #!/usr/bin/env python3
 """Opens a meet that was saved before events had versions or could be closed (R18). That server
 had accepted HISTORY."""
-import pathlib
-import shutil
-
 from client import expect
-from server import Server
+from meets import saved_meet
 
 HISTORY = [
     "ARM 1 7 1 1,2 20000", "START 1 100000", "HIT 1 1:P:130129 2:P:131000", "STOP 1 140000",
@@ -16,10 +13,7 @@ HISTORY = [
 ]
 SWIMS = "3 2:1:29.00:PAD:1:OK 1:1:30.12:PAD:2:OK 1:2:-:DQ:-:OK"
 
-shutil.unpack_archive(pathlib.Path(__file__).parent / "saved_meets/before_events.tar.xz")
-with Server() as server:
-    for request in HISTORY:
-        expect(request, "OK 0" if request.startswith("HIT") else "OK")
+with saved_meet("before_events", HISTORY) as server:
     expect("HEATS 7 1", "OK 7 OPEN 14 2 1:1:FINAL 2:3:STOPPED")
     expect("HEATS 8 1", "OK 8 OPEN 1 1 1:4:ARMED")
     expect("STANDINGS 7 1", f"OK 7 OPEN 14 {SWIMS}")
