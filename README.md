@@ -1,51 +1,102 @@
 # Lane timing server
 
-A UDP server for the timing crew at a swim meet. It arms heats, gathers touchpad and backup button
-readings, settles each lane's time and place, and ranks each event across its heats. Requests may be
-lost, repeated or reordered, and a late reading still counts for its own heat. SPEC.md has the
-protocol, and NOTES.md the rules that must always hold.
+This server works out the times and places at a swim meet. The timing crew tells it when each heat
+starts and stops, and the touchpad and three backup buttons in each lane send it their readings. The
+referee reads the result, rules on any doubtful lane and signs it. The server then ranks the event
+across its heats.
+
+It speaks plain text over UDP, so a request may be lost, repeated or delayed. If you hear no reply,
+send the request again. Each reading names its run, so a late one still counts for its own heat.
+SPEC.md has the whole protocol, with the rules and promises that are cited here as R1 or P1.
+NOTES.md has the rules that must always hold.
 
 ## Running it
 
     stet build
     PORT=9000 DATA=data tmp/main
 
-It listens on 127.0.0.1, keeps one meet in the folder DATA, and stops on SIGTERM or SIGINT. A new
-folder begins a new meet. So once the meet has begun, set DATA_THERE=1 too, and a mistyped DATA
-can't begin another.
+The server listens on 127.0.0.1 at PORT, keeps one meet in the folder DATA, and stops on SIGTERM or
+SIGINT. Both settings are required. A new folder begins a new meet. So once the meet has begun, set
+DATA_THERE=1 too, and a mistyped DATA can't begin another.
 
 | Exit code | Why |
 |-|-|
-| 2 | A setting is missing or wrong, or DATA_THERE=1 and DATA holds no meet |
-| 3 | Another server is using the folder |
-| 4 | The saved meet is damaged, or its logs (state.0 and state.1) were emptied or removed |
-| 1 | Another failure, which the log gives |
+| 2 | A setting is missing or wrong, or DATA_THERE=1 and DATA holds no meet. |
+| 3 | Another server is using the folder. |
+| 4 | The saved meet is damaged, or its logs (state.0 and state.1) were emptied or removed. |
+| 1 | Something else failed, and the log says what. |
 
-To swim a heat, run this in bash:
+## Timing a heat
+This example takes one heat from its start to the close of its event. Start the server on a new
+folder, and run these lines in bash in another terminal. The first two define `ask`, which sends a
+request and prints its reply.
 
     exec 3<>/dev/udp/127.0.0.1/9000
     ask() { echo "$*" >&3; head -n 1 <&3; }
-    ask a ARM 1 7 1 1,2 20000
-    ask b START 1 100000
-    ask c HIT 1 1:P:130129 2:A:130100 2:B:130151
-    ask d STOP 1 140000
-    ask e RESULT 1
 
-The last reply is `e OK 1 7 1 STOPPED 5 1:30.12:PAD:1:OK 2:30.12:MEAN:1:OK`. To sign that
-result, read the event's standings and close it:
+A request begins with a tag of your choice, which its reply repeats. Each reply is shown here after
+a `#`. A request that's refused changes nothing, and gets `ERR` and a word that says why.
 
-    ask f FINAL 1 5
-    ask g STANDINGS 7 1
-    ask h CLOSE 7 7 1
+**Arm the heat.** A *run* is one attempt to swim a heat, and runs are numbered from 1. STATUS says
+that the next is run 1, and that none is active. ARM makes that run heat 1 of event 7, in lanes 1, 2
+and 3. Its last field says that no race takes under 20,000 ms, so an earlier touch is a start or a
+turn.
 
-The standings are `g OK 7 OPEN 7 2 1:1:30.12:PAD:1:OK 1:2:30.12:MEAN:1:OK`, at version 7.
+    ask a STATUS                 # a OK 1 -
+    ask b ARM 1 7 1 1,2,3 20000  # b OK
 
-A STOP with the wrong stamp is put right by sending STOP again, up to ten times, until the run is
-signed or voided. A stamp that has been replaced gets STALE, since it may be a late copy. A signed
-run can still take an earlier stamp as one of those ten, if its result stays exactly the same. So
-if START gets CLOCK because the last STOP was too late, send that STOP again with the right stamp.
+**Swim it.** START and STOP give the run and a *stamp*, which is a time in milliseconds on the pool
+clock that all of the devices share. HIT gives readings as `lane:source:stamp`, where the source is
+`P` for the pad, or `A`, `B` or `C` for a button. Its reply counts the readings that were new.
 
-An event that was canceled is closed with a count of 0, once its runs have been voided.
+    ask c START 1 100000                          # c OK
+    ask d HIT 1 1:P:130129 2:A:130100 2:B:130151  # d OK 3
+    ask e STOP 1 140000                           # e OK
+
+**Read the result.**
+
+    ask f RESULT 1
+    # f OK 1 7 1 STOPPED 5 1:30.12:PAD:1:OK 2:30.12:MEAN:1:OK 3:-:NONE:-:CHECK
+
+The reply gives the run, event and heat, the run's state, and its *version*. That's 5 here, for the
+START, the three readings and the STOP. Each lane then has an entry, `lane:time:basis:place:flag`,
+whose time is in seconds and is cut down to hundredths. Lane 1's time comes from its pad. Lane 2
+missed the pad, so its time is the mean of its two buttons, and they share first place. Lane 3 has
+no time, so it's flagged CHECK for the referee.
+
+**Sign it.** A run can't be signed while a lane is flagged CHECK. RULE gives the run, the version
+that the referee read, a lane and a ruling. That's a time in milliseconds, `DQ` (disqualified),
+`DNS` (did not start), `DNF` (did not finish), or `AUTO` to go back to the readings. The ruling takes
+the version to 6, and FINAL signs the run at that version. If the run had changed in the meantime,
+either would get STALE, and the referee would read RESULT again.
+
+    ask g FINAL 1 5       # g ERR REVIEW
+    ask h RULE 1 5 3 DNS  # h OK
+    ask i FINAL 1 6       # i OK
+
+**Close the event.** HEATS lists an event's heats as `heat:run:state`. STANDINGS ranks the swims of
+all its heats, and puts the heat in front of each entry. Both take the event and the number of the
+first item to show, and show up to 25. Their replies begin with the event, its state, its own
+version and how many items there are in all.
+
+    ask j HEATS 7 1
+    # j OK 7 OPEN 8 1 1:1:FINAL
+    ask k STANDINGS 7 1
+    # k OK 7 OPEN 8 3 1:1:30.12:PAD:1:OK 1:2:30.12:MEAN:1:OK 1:3:-:DNS:-:OK
+
+Once each of its runs is signed or void, CLOSE ends the event for good. It gives the event, the
+version that the referee read, and how many signed heats the referee expects.
+
+    ask l CLOSE 7 8 1  # l OK
+
+## Putting a mistake right
+To abandon a run that isn't signed, send VOID with its number. Its heat can then be armed again as
+a new run. To close an event that was canceled, void its runs and give CLOSE a count of 0.
+
+If a STOP had the wrong stamp, send STOP again with the right one. A run can be corrected ten times.
+Once it's signed, it takes only an earlier stamp that leaves its result exactly the same. A race has
+to start after the last one stopped, so if START gets CLOCK because that STOP was too late, correct
+the STOP first.
 
 ## Limits, and what the crew can do
 - **A delayed or refused STOP, or a refused VOID, is judged afresh when it arrives.** The server
@@ -56,10 +107,10 @@ An event that was canceled is closed with a count of 0, once its runs have been 
   back, so arm its heat under a new number.
 - **A stop stamp that has been replaced can't be used again.** It's refused, because it may be a
   late copy of the old STOP. To go back to it, send a stamp that's a millisecond off.
-- **A wrong START can't be corrected,** and the times that follow from it aren't flagged. Void the
-  run, or stop it and give each lane its time with RULE. If a run is signed with its START far in the
-  future, no race can start before then. So void such a run instead of signing it. If it's too late
-  for that, swim the remaining races as a new meet, in a new folder.
+- **A wrong START can't be corrected,** and the wrong times that it gives can be flagged OK. Void
+  the run, or stop it and give each lane its time with RULE. If a run is signed with its START far
+  in the future, no race can start before then. So void such a run instead of signing it. If it's
+  too late for that, swim the remaining races as a new meet, in a new folder.
 - **One full source makes a whole HIT get FULL.** A pad or a button holds 200 readings in each run,
   which a chattering one can use up. Send the other readings on their own.
 - **After a kill, a log that's cut short can open without its last changes,** even a FINAL or a
@@ -74,128 +125,92 @@ An event that was canceled is closed with a count of 0, once its runs have been 
   on such an OK. If the power fails first, send the request again.
 
 ## What's proved
-**Results** (src/timing.stet and src/results.stet)
-- **Picking (P1).** Of one source's stamps, the earliest that counts is picked, and none is picked
-  only if none counts.
-- **Settling (P2).** Every row of R9's table gives its time, basis and flag. A pad or button time
-  always gives a time, between the least and the greatest of them. A lane with no time, or one that
-  a single button timed, is flagged CHECK unless the referee has ruled on it or the run is void.
-- **Placing (P3).** A place is one plus the number of smaller times, so nobody is placed behind a
-  slower swimmer and equal times share a place. A time is never rounded up.
-- **Each entry comes from its own lane:** from its ruling if it has one, or else from its own pad
-  and three buttons in that run. Before it's cut to hundredths, a time from those is never under the
-  run's minimum or past its stop. Readings of other lanes and runs can't change a lane's time, basis
-  or flag, and the order in which readings were stored changes nothing in a result.
-- **Correcting (P10).** A corrected run shows the entries that it would have shown, from the same
-  readings and rulings, had it been stopped at that stamp in the first place.
-- RESULT prints a run's entries beside its state and version, and STATUS prints the next number and
-  the active run. Nothing that's stored can make either panic.
+`stet prove` checks the following for every input, within the bounds that the next section gives.
 
-**Events** (src/events.stet, src/standings.stet and src/meet_events.stet)
-- **Standings (P8).** They have each lane of the event's STOPPED and FINAL runs exactly once, with the
-  time, basis and flag that RESULT shows, and nothing else. They go by time, heat and lane, with no
-  time last. A place is one plus the number of smaller times in the whole event, so nobody is placed
-  behind a slower swimmer and equal times share a place.
-- HEATS has each of the event's heats once, in ascending order, with its latest run.
-- A page holds the 25 items from `from` on, or as many as remain, beside the event's state, version
-  and total. NOEVENT is given just when the event has no run. Nothing that's stored can make a page
-  panic.
-- An event's version counts the changes to its runs (R18), other than a correction of a FINAL run.
-  It never falls, and until it rises the event's heats and standings stay the same, so pages at one
-  version come from one list.
-- **Closing (P9).** An event is closed only by a CLOSE that gives its version and its number of FINAL
-  runs, when all of its runs are FINAL or VOID. It then stays closed, and its version, heats and
-  standings never change.
+**Each lane gets the right time and place** (src/timing.stet and src/results.stet). Of each pad's or
+button's readings, the earliest that counts is used (P1), and they're combined just as R9's table
+says (P2). A lane's time comes from the referee's ruling, or else from its own devices in that run.
+The order in which readings were stored makes no difference. Before it's cut to hundredths, a time
+from the devices is never under the run's minimum or past its stop, and no time is rounded up. Nobody
+is placed behind a slower swimmer, and equal times share a place (P3).
 
-**Commands** (src/meet.stet and src/commands.stet)
-- ARM, START, HIT, STOP, RULE, FINAL, VOID and CLOSE are each accepted, refused or treated as a repeat
-  just as SPEC.md says, with the checks in its order. So a valid one is never refused.
-- An accepted command leaves its run or event in just the state that the spec gives, and a copy that
-  follows it at once is a repeat.
-- A refusal changes nothing, and no command changes a run that it doesn't name. An OK means that the
-  meet holds what was asked for.
-- **Storing readings (P4).** An accepted HIT leaves its run with just the old readings and the given
-  ones, each once, and answers with the number that were new. The run's state, setup, stamps and
-  rulings stay as they were. No other command adds or removes a reading.
-- The version rises by one for START, STOP, a correction of a STOPPED run, RULE and each new reading,
-  and for nothing else (R12).
-- A run becomes FINAL only from STOPPED, by a FINAL that gives its version, with no lane flagged
-  CHECK (R13). A lane's ruling changes only by a RULE for that lane.
-- A command that has changed the meet never changes it again, however late a copy of it arrives. So
-  a copy of an accepted STOP never undoes a correction. A STOP that was delayed or refused has no
-  such protection: if it arrives after the right one, it can replace the right stamp.
+**Each command does what SPEC.md says** (src/meet.stet and src/commands.stet). It's accepted, refused
+or taken for a repeat by the spec's checks, in their order, so a valid one is never refused. If it's
+accepted, it leaves the state and the versions that the spec gives. A refusal changes nothing, and no
+command changes a run that it doesn't name. A HIT stores all of its readings or none, each once, and
+no other command adds or removes one (P4). A command that has changed the meet never changes it
+again, however late a copy of it arrives.
 
-**The meet, after any number of changes** (src/meet_rules.stet)
-- At most one run is active (R2), and a heat has only one run that isn't VOID (R3). A closed
-  event's runs are all FINAL or VOID.
-- Runs are numbered from 1 with no gaps, and there are at most 5,000.
-- The meet's total is the number of readings that it holds. That's at most 1,000,000, and at most
-  200 for one source in one lane of one run. Each reading belongs to a lane of a run that exists.
-- Two races that aren't void never overlap on the pool clock, even by sharing a stamp (P11).
-- A run's entries stay the same until its version rises or it's voided, so the referee signs what
-  they read. A FINAL run's result and version never change (P7), even when it takes an earlier stop
-  stamp (R25).
+**The meet stays in order** (src/meet_validity.stet and src/meet_promises.stet). At most one run is
+active, a heat has only one run that isn't void, and runs are numbered with no gaps. The limits on
+runs and readings are kept. Two races that aren't void never overlap on the pool clock (P11). A
+corrected run shows the entries that the same readings and rulings would have given, had it been
+stopped at that stamp in the first place (P10).
 
-**The socket** (src/protocol.stet and src/main.stet)
-- No datagram can make the parser panic.
-- The server sends nothing but replies. A request gets one at most, which goes to its sender. A
-  command that changes the meet gets no OK until the store has returned from making the change.
-- A repeat or a refused command is answered without asking the store to save anything, unless it's a
-  repeated STOP whose run is in doubt (R24). Which runs are in doubt is only tested.
-- Neither the server's code nor its libraries read the environment, except where PORT, DATA and
-  DATA_THERE are read. Stet's runtime, which reads its own STET_ variables, is outside this proof.
+**The referee signs what they read** (src/meet_rules.stet and src/meet_promises.stet). A run's
+entries stay the same until its version rises or it's voided. It's signed only by a FINAL that gives
+its version, with no lane flagged CHECK. After that, its result and version never change (P7).
+
+**An event's standings are complete, and closing them is final** (src/events.stet, src/standings.stet
+and src/meet_events.stet). The standings have each lane of the event's stopped and signed runs
+exactly once, with the time that RESULT shows and its place in the whole event. HEATS has each heat
+once, with its latest run. Neither list changes until the event's version rises, so pages at one
+version fit together (P8). An event is closed only by a CLOSE with its version and its number of
+signed heats. It then stays closed, and its version, heats and standings never change (P9).
+
+**A query shows what's stored** (src/queries.stet). RESULT and each page give the version that
+belongs to the entries beside it. Nothing that's stored can make a query panic.
+
+**The server only answers** (src/protocol.stet and src/main.stet). No datagram can make its parser
+panic. A request gets one reply at most, which goes to its sender, and nothing else is sent. A
+command that changes the meet gets no OK until the store has returned from saving it. A repeat or a
+refusal asks the store to save nothing, unless it's a repeated STOP that R24 holds up. The code and
+its libraries read no variable but PORT, DATA and DATA_THERE. Stet's runtime, which reads its own
+STET_ variables, is outside that proof.
+
+The store's seven rules in src/meet_rules.stet, such as that a signed result never changes, are also
+checked before each change is saved.
 
 ## Where the proofs stop
-- They begin with a request that has been parsed, and end with the text of its OK or the reason for
-  its refusal. Reading the datagram and its tag is only tested. So are the words for states, bases,
-  flags and refusals, and the lines of src/main.stet that pass along each request, the saved meet and
-  the reply.
-- They assume that the library's store works as documented: its tables and indexes, that a change
-  which has returned is on disk, and that rows read back unchanged.
-- They're about commands that finish. That no command panics is only tested. A panic ends just that
-  request, which gets no reply.
-- They hold for a meet that began empty and that only this server has changed. When a folder is
-  opened, nothing checks the rules about the whole meet, such as that one run at most is active.
-- They don't cover a folder that has lost part of its data. If the server was killed and its log is
-  then cut short, as by an unfinished copy, it can start without the lost changes, even a FINAL or a
-  CLOSE. A folder that has lost all of its files looks new, which is what DATA_THERE is for.
+The proofs begin with a request that has been parsed, and end with the text of its OK or the reason
+for its refusal. They're about commands that finish. If one panics, just that request ends, with no
+reply.
 
-## What's also checked at run time
-Before the store saves a change, it checks these rules, which are proved as well:
-- A FINAL run doesn't change, except to take an earlier stop stamp that leaves its entries the same.
-- Otherwise, a run's readings, stamps and rulings change only if its version rises.
-- A run is never removed, goes through its states in order, and keeps its setup and stamps. The one
-  exception is that a STOPPED or FINAL run can get a stop stamp that it has never had.
-- A run becomes FINAL only from STOPPED, at the same version, with no lane flagged CHECK.
-- A closed event stays closed, gets no new run, and its runs don't change, but for such an
-  earlier stop stamp.
+They assume that Stet's store works as documented: that its tables and indexes are right, that a
+change which has returned is on disk, and that rows read back unchanged.
 
-A run that's read from the disk has to have the stamps that its state needs.
+They hold for a meet that began empty, that only this server has changed, and whose folder has lost
+nothing. When a folder is opened, each run has to have the stamps that its state needs, but nothing
+checks the rules about the whole meet, such as that one run at most is active. A folder that has lost
+all of its files looks new, which is what DATA_THERE is for.
 
 ## What's only tested
-- That a request is read correctly, and a bad one gets the right word and tag. The parser is compared
-  with a plain account of the format (src/wire_model.tests), on generated requests and on every
-  one-byte change to a sample of each verb.
-- Whole conversations. Random meets are compared, reply by reply, with a plain model of the spec
-  (src/model.tests), which leaves out the limits on runs and readings. P5 and P10 are tested from
-  end to end, with HITs that are shuffled among other requests, and for P5 repeated too.
-- That nothing that got OK is lost to a kill, a power failure or a bad disk (P6).
-- That a stop stamp which got OK is replaced only by a STOP that arrives later (P12), on a disk that
-  fails its writes, syncs and truncations from any point on.
-- That queries, refusals and repeats get their replies while the disk is failing, except for a STOP
-  that's in doubt.
-- That a meet whose logs were emptied, cut or removed never opens as a new one (P13), and that a
-  server which failed while creating its folder starts the next time. The check goes by the names and
-  sizes of the store's files (src/data_folder.stet), so these tests guard an upgrade of Stet too.
-- That with DATA_THERE=1, a folder with no meet is left as it is, and the server exits with 2.
-- That the server won't start on a folder that's in use, or whose bytes were changed after a clean
-  stop (test/bad_folder.py).
-- That requests take effect one at a time and are answered in order, even when callers act at once.
-- Two full meets on the built server, each of 5,000 runs and a million readings. One packs them into
-  a few runs (test/full_meet.py), and one spreads them over every lane (test/wide_meet.py). Measured
-  by hand, such a meet takes about 50 MB of memory, and restarts in well under a second.
-- That a page of the largest event takes under a tenth of a second (test/largest_event.py). With 999
-  heats, 5,000 runs and a million readings, STANDINGS took about 20 ms and HEATS about 1 ms.
-- That a meet from before events could be closed opens with the right versions (test/old_meet.py).
-- That a run which was saved before corrections existed can be corrected (test/correct_old_meet.py).
-  Measured by hand, correcting the first of 5,000 runs takes about 6 ms, plus the wait for the disk.
+`stet test --thorough --scripts` runs all of these.
+
+**Reading requests is tested** against a plain account of the format (src/wire_model.tests), on
+generated requests and on every one-byte change to a sample of each verb.
+
+**Whole conversations are tested** against a plain model of the spec (src/model.tests), reply by
+reply, on random meets. That covers the words in replies, the code in src/main.stet that passes
+requests and replies along, and that no command panics. The model leaves out the limits on runs and
+readings, which have tests of their own. Another test shuffles and repeats HITs among other requests,
+and expects the same results (P5).
+
+**Races and failures are tested** by running the real server on a simulated network and disk.
+- Requests take effect one at a time and are answered in order, even when callers act at once.
+- Nothing that got OK is lost to a kill, a power failure or a bad disk (P6).
+- While the disk fails, queries, refusals and repeats are still answered, except for the STOPs that
+  R24 holds up. A stop stamp that got OK is replaced only by a STOP that arrives later (P12).
+- A meet whose logs were emptied, cut or removed never opens as a new one (P13), and a server that
+  failed while creating its folder starts the next time. The check goes by the names and sizes of the
+  store's files (src/data_folder.stet), so these tests guard an upgrade of Stet too.
+- With DATA_THERE=1, a folder with no meet is left as it is.
+
+**The built server is tested** by the scripts in test/. It refuses a folder that's in use, or whose
+bytes were changed after a clean stop. It opens meets that were saved before CLOSE and before
+corrections existed. It holds 5,000 runs and a million readings through a kill, and the median page
+of the largest event takes under a tenth of a second.
+
+Measured by hand, such a meet takes about 50 MB of memory and restarts in well under a second. A page
+of STANDINGS takes about 20 ms and one of HEATS about 1 ms. Correcting the first of 5,000 runs takes
+about 6 ms, plus the wait for the disk.
